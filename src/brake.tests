@@ -1,0 +1,30 @@
+import ./consist { vehicle_count }
+
+// Returns the pressure in each vehicle after each tick.
+fn pressures(handles: [Handle]) -> List<List<Pressure>> {
+  var brake = Brake.new(), seen = List<List<Pressure>>()
+  for handle in handles {
+    brake.tick(handle)
+    seen.push(List.filled_by(vehicle_count, vehicle => brake.pressure(vehicle)))
+  }
+
+  seen
+}
+
+test "the brake takes 30 ticks to come fully on, and reaches a car every 6" {
+  seen = pressures(List.filled(54, Handle.full))
+  expect seen[0] == [1, 0, 0, 0, 0]
+  expect seen[5] == [6, 0, 0, 0, 0]
+  expect seen[6] == [7, 1, 0, 0, 0]
+  expect seen[29] == [30, 24, 18, 12, 6]
+  expect seen[53] == [30, 30, 30, 30, 30]
+}
+
+test "each car repeats the one ahead, however the handle is worked" (moves: List<(Handle, u8)>) {
+  seen = pressures(moves.flat_map(((handle, ticks)) => List.filled(ticks % 40, handle)))
+  for tick, now in seen {
+    for car in 1..=car_count {
+      expect now[car] == if tick < 6 { 0 } else { seen[tick - 6][car - 1] }
+    }
+  }
+}
