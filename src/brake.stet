@@ -37,13 +37,18 @@ pub fn Brake.pressure(self, vehicle: Vehicle) -> Pressure {
   @pipe[vehicle * ticks_apart]
 }
 
-pub fn Brake.tick(edit self, handle: Handle) {
-  claim @history == [@pressure(engine)] + old @history
+// This is `before` one tick later, and the engine's pressure has moved one unit toward the
+// handle's.
+pub spec fn Brake.follows(self, before: Brake, handle: Handle) -> Bool {
+  now = ticks_ago(@history, 0)
+  was = ticks_ago(before.history, 0)
+  @history.size > 0
+    and @history[1..] == before.history
+    and now == if was < handle.pressure { was + 1 } else { max(was - 1, handle.pressure) }
+}
 
-  // The engine's pressure moves toward the handle's, and never jumps.
-  claim (@pressure(engine) - old @pressure(engine)).abs() <= 1
-  claim (handle.pressure - @pressure(engine)).abs()
-    == max((handle.pressure - old @pressure(engine)).abs() - 1, 0)
+pub fn Brake.tick(edit self, handle: Handle) {
+  claim @follows(old self, handle)
 
   for age in reverse 1..pipe_size { @pipe[age] = @pipe[age - 1] }
   @pipe[0] += (handle.pressure - @pipe[0]).sign()

@@ -1,0 +1,81 @@
+fn Train.run(edit self, controls: Controls, ticks: Int) {
+  for _ in 0..ticks { @tick(controls) }
+}
+
+fn cruising(throttle: Throttle) -> Train {
+  var train = Train.new()
+  train.run(Controls { throttle }, 400)
+  train
+}
+
+test "a train that's left alone stays where it is" {
+  var train = Train.new()
+  train.run(Controls {}, 100)
+  expect train.fronts == Train.new().fronts
+}
+
+test "the engine takes up the slack, and the cars start one by one" {
+  var train = Train.new(), started = List<Int>()
+  for _ in 0..100 {
+    before = started.size
+    train.tick(Controls { throttle: :crawl })
+    for vehicle in 0..vehicle_count {
+      if not train.is_still(vehicle) { _ = started.push_unique(vehicle) }
+    }
+
+    expect started.size <= before + 1
+  }
+
+  expect started == [0, 1, 2, 3, 4]
+}
+
+test "each notch pulls the whole train, stretched out, up to its own speed" {
+  throttle = each(Throttle.crawl, :half, :full)
+  train = cruising(throttle)
+  expect train.speeds.all(speed => (speed - throttle.top_speed).abs() < 50)
+  for car in 1..=car_count { expect train.stretch(car) > slack - 100 }
+}
+
+test "the cars bunch up under the brake, and rebound after the engine halts" {
+  var train = cruising(:full)
+  while not train.is_still(engine) { train.tick(Controls { handle: :full }) }
+  halted = train
+  for car in 1..=car_count { expect halted.stretch(car) < buffer_travel }
+
+  train.run(Controls { handle: :full }, 100)
+  expect train.fronts[engine] == halted.fronts[engine]
+  expect train.fronts[car_count] < halted.fronts[car_count] - slack / 2
+}
+
+test "a car isn't slowed by its brake until the pressure reaches it" {
+  var braked = cruising(:full), coasting = cruising(:full)
+  for tick in 0..=2 * brake.ticks_apart {
+    braked.tick(Controls { handle: :full })
+    coasting.tick(Controls {})
+    for vehicle in 0..vehicle_count {
+      expect (braked.speeds[vehicle] < coasting.speeds[vehicle]) == (tick >= vehicle * 6)
+    }
+  }
+}
+
+test "a bump keeps the train's momentum" (speeds: [i16; vehicle_count]) {
+  var after = arrays.map(speeds, speed => Int(speed))
+  Train.new().bump(edit after)
+  expect 2 * after[engine] + after.sum()
+    == 2 * Int(speeds[engine]) + speeds.sum(speed => Int(speed))
+}
+
+test "however it was driven, the train never runs away, and any brake brings it to rest" (
+  moves: List<(Controls, u8)>,
+) {
+  var train = Train.new()
+  for (controls, ticks) in moves {
+    for _ in 0..ticks {
+      train.tick(controls)
+      expect train.speeds.all(speed => speed.abs() < 2 * Throttle.full.top_speed)
+    }
+  }
+
+  train.run(Controls { handle: each(Handle.light, :firm, :full) }, 400)
+  expect train.speeds == [0; vehicle_count]
+}
