@@ -15,6 +15,12 @@ pub table Throttle | label: Str | pull: Int | top_speed: Int | wider: Throttle
 
 pub data Controls { throttle: Throttle = :shut, handle: Handle = :off }
 
+// Shuts the throttle and puts the brake full on, or releases the brake if that's done already.
+pub fn Controls.stopped_or_released(self) -> Controls {
+  stopped = Controls { throttle: :shut, handle: :full }
+  if self == stopped { Controls {} } else { stopped }
+}
+
 const rolling_drag = 5
 
 // The buffers' springs act over this much of the slack, and the rest is free.

@@ -1,26 +1,37 @@
 // What the screen shows, and what each key does.
 import extra/term_ui as ui
-import ./brake
-import ./consist { vehicle_count }
+import ./cab
+import ./scene
 import ./train { Controls, Train }
 import ./units
 
 pub data App { controls: Controls = Controls {}, train: Train = Train.new() }
 
+const tick = 1s / units.ticks_per_second
+
 // This runs again after every key or timer, so the state only changes inside a handler.
 pub fn show(edit app: App) {
-  ui.label("Brake: {app.controls.handle.label}")
-  ui.label("Throttle: {app.controls.throttle.label}")
-  for vehicle in 0..vehicle_count {
-    ui.label("Speed {app.train.speeds[vehicle]}")
-    ui.progress_bar(app.train.brake.pressure(vehicle), brake.full_pressure)
+  ui.canvas((edit frame) => scene.draw(edit frame, app.train))
+  ui.canvas(height: :fixed(cab.rows), (edit frame) => cab.draw(edit frame, app.train, app.controls))
+  ui.label(" ←→ throttle   ↓↑ brake   Space stop/release   Q quit")
+
+  if ui.every("tick", tick) { app.train.tick(app.controls) }
+  work_levers(edit app.controls)
+  if is_letter_pressed('q') { ui.quit() }
+}
+
+fn work_levers(edit controls: Controls) {
+  if ui.is_pressed(:right) or is_letter_pressed('d') { controls.throttle = controls.throttle.wider }
+  if ui.is_pressed(:left) or is_letter_pressed('a') {
+    controls.throttle = controls.throttle.narrower
   }
 
-  if ui.every("tick", 1s / units.ticks_per_second) { app.train.tick(app.controls) }
-  if ui.is_pressed(:right, help: "faster") { app.controls.throttle = app.controls.throttle.wider }
-  if ui.is_pressed(:left, help: "slower") { app.controls.throttle = app.controls.throttle.narrower }
-  if ui.is_pressed(:down, help: "brake") { app.controls.handle = app.controls.handle.harder }
-  if ui.is_pressed(:up, help: "release") { app.controls.handle = app.controls.handle.softer }
-  if ui.is_pressed(:char('q'), help: "quit") { ui.quit() }
-  ui.key_help()
+  if ui.is_pressed(:down) or is_letter_pressed('s') { controls.handle = controls.handle.harder }
+  if ui.is_pressed(:up) or is_letter_pressed('w') { controls.handle = controls.handle.softer }
+  if ui.is_pressed(:char(' ')) { controls = controls.stopped_or_released() }
+}
+
+// Caps Lock mustn't cost the player their brake.
+fn is_letter_pressed(letter: Char) -> Bool {
+  ui.is_pressed(:char(letter)) or ui.is_pressed(:char(letter.upper_ascii()))
 }

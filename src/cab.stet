@@ -1,0 +1,60 @@
+// The driver's instruments: a row of gauges below the vehicles, the two levers and the speed.
+import extra/tui { Frame, Style }
+import ./brake { Handle }
+import ./camera
+import ./consist { Vehicle, engine, vehicle_count }
+import ./train { Controls, Throttle, Train }
+import ./units
+
+pub const rows = 5
+
+const muted = Style { dim: true }
+
+// A vehicle and its coupling take this many columns, at rest.
+const gauge_pitch = 12
+const gauge_columns = 10
+
+pub fn draw(edit frame: Frame, train: Train, controls: Controls) {
+  frame.put(1, 1, "Brakes", muted)
+  for vehicle in 0..vehicle_count {
+    column = gauge_column(vehicle)
+    frame.put(column + 2, 0, if vehicle == engine { "Engine" } else { "Car {vehicle}" }, muted)
+    frame.put(column, 1, pressure_bar(train.brake.pressure(vehicle)), Style { color: :cyan })
+  }
+
+  throttles = Throttle.all.map(notch => notch.label)
+  draw_lever(edit frame, 3, "Throttle", throttles, Int(controls.throttle), :green)
+  draw_lever(
+    edit frame,
+    4,
+    "Brake",
+    Handle.all.map(notch => notch.label),
+    Int(controls.handle),
+    :cyan,
+  )
+
+  speed = units.in_steps(train.speeds[engine] * units.ticks_per_second)
+  frame.put(gauge_column(engine), 3, "{speed} steps a second", Style {})
+}
+
+fn gauge_column(vehicle: Vehicle) -> Int {
+  camera.nose_column - gauge_columns - vehicle * gauge_pitch
+}
+
+// Any pressure at all shows, so that the player can see the brake arrive.
+fn pressure_bar(pressure: brake.Pressure) -> Text {
+  filled = (pressure * gauge_columns).ceil_div(brake.full_pressure)
+  "━".repeat(filled) + "·".repeat(gauge_columns - filled)
+}
+
+fn draw_lever(edit frame: Frame, row: Int, title: Str, notches: [Str], at: Int, color: tui.Color) {
+  frame.put(1, row, title, muted)
+  for index, notch in notches {
+    column = 10 + 9 * index
+    if index == at {
+      frame.put(column, row, "[{notch}]", Style { color, bold: true, reverse: true })
+    } else {
+      frame.put(column + 1, row, notch, muted)
+    }
+  }
+}

@@ -1,0 +1,27 @@
+// Which column of the screen shows each place on the line.
+import ./consist { car_count, engine }
+import ./train { Train }
+import ./units { step }
+
+// The distance that one column shows.
+pub const column = step / 2
+
+// The engine's nose stays here, which leaves room for the whole train at full stretch.
+pub const nose_column = 68
+
+const walking_pace = 2000
+
+pub type Camera { left_edge: Int }
+
+// At speed the camera glides with the engine, so that the cars don't flicker between columns. Once
+// it matters just where a door is, the camera keeps to the same whole columns as the platforms.
+pub fn Camera.following(train: Train) -> Camera {
+  left_edge = train.fronts[engine] - nose_column * column
+  if train.speeds[engine] <= walking_pace or train.speeds.has(0) {
+    Camera { left_edge: left_edge.floor_div(column) * column }
+  } else {
+    Camera { left_edge: left_edge - column / 2 }
+  }
+}
+
+pub fn Camera.column_of(self, position: Int) -> Int { (position - @left_edge).floor_div(column) }
