@@ -1,0 +1,86 @@
+// A car's one door, and the passenger who may be waiting behind it to get off.
+import ./consist { Car, bunched_pitch, engine, slack, vehicle_length }
+import ./train { Train }
+import ./units { step }
+
+// The doorway is in the middle of its car. It's a hair over half a step wide, so that wherever it
+// is, it touches exactly the two columns that it's drawn in.
+pub const doorway_width = step / 2 + 1
+pub const doorway_setback = (vehicle_length + step) / 2
+
+// A passenger needs the door to stay open for this long.
+pub const ticks_to_alight = 24
+
+// A platform is one step wide, and begins a whole number of steps along the line.
+pub data Platform { steps_along: Int }
+
+pub fn Platform.start(self) -> Int { @steps_along * step }
+
+pub fn Platform.end(self) -> Int { @start() + step }
+
+pub fn doorway_start(train: Train, car: Car) -> Int { train.fronts[car] - doorway_setback }
+
+// Where a doorway is, with how far it would have to move to overlap the platform.
+pub type Alignment = short(Int) | beside | past(Int)
+
+pub fn alignment(train: Train, car: Car, platform: Platform) -> Alignment {
+  claim (result is :beside) == overlaps(train, car, platform)
+
+  start = doorway_start(train, car)
+  end = start + doorway_width
+  if end <= platform.start() { return :short(platform.start() - end + 1) }
+  if start >= platform.end() { return :past(start - platform.end() + 1) }
+  :beside
+}
+
+pub spec fn overlaps(train: Train, car: Car, platform: Platform) -> Bool {
+  doorway = train.fronts[car] - doorway_setback
+  edge = platform.steps_along * step
+  max(doorway, edge) < min(doorway + doorway_width, edge + step)
+}
+
+pub spec fn is_safe_to_open(train: Train, car: Car, platform: Platform) -> Bool {
+  train.speeds[car] == 0 and overlaps(train, car, platform)
+}
+
+// Whether the doorway would be past the platform even with every coupling at full stretch.
+pub fn is_out_of_reach(train: Train, car: Car, platform: Platform) -> Bool {
+  train.fronts[engine] - car * (bunched_pitch + slack) - doorway_setback >= platform.end()
+}
+
+// The engine never moves backward, so no door is written off while it could still be used.
+pub proof fn out_of_reach_is_for_good(now: Train, later: Train, car: Car, platform: Platform) {
+  require later.fronts[engine] >= now.fronts[engine]
+
+  claim if is_out_of_reach(now, car, platform) { not overlaps(later, car, platform) }
+}
+
+pub type Door =
+  | unwanted
+  | waiting
+  | open(Int)  // for this many ticks
+  | alighted
+  | missed
+
+pub fn Door.has_passenger(self) -> Bool { self is :waiting | :open(_) }
+
+// The door one tick later. If its car moves, it slams shut and the passenger has to start again.
+pub fn Door.next(self, train: Train, car: Car, platform: Platform) -> Door {
+  // A passenger's door is in use when it's safe, and only then.
+  claim if @has_passenger() {
+    (result is :open(_) | :alighted) == is_safe_to_open(train, car, platform)
+  }
+
+  claim if @has_passenger() and result is :alighted { self is :open(_) }
+  claim if @has_passenger() and result is :missed { is_out_of_reach(train, car, platform) }
+
+  // No passenger appears, vanishes or is counted a second time.
+  claim if @has_passenger() { result is not :unwanted } else { result == self }
+
+  if not @has_passenger() { return self }
+  if is_out_of_reach(train, car, platform) { return :missed }
+  if not train.is_still(car) or alignment(train, car, platform) is not :beside { return :waiting }
+
+  :open(ticks_open) = self else return :open(1)
+  if ticks_open < ticks_to_alight { :open(ticks_open + 1) } else { :alighted }
+}
