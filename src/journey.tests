@@ -1,0 +1,50 @@
+import ./door { Platform }
+import ./driver
+
+fn halt(steps_along: Int, cars: List<Car>) -> Station {
+  Station { name: "Halt", platform: Platform { steps_along }, cars, seconds_allowed: 10 }
+}
+
+fn Journey.run(edit self, controls: Controls, ticks: Int) {
+  for _ in 0..ticks { @tick(controls) }
+}
+
+fn driven_well(stations: [Station]) -> Journey {
+  var journey = Journey.new(stations), controls = Controls {}
+  for _ in 0..600 * ticks_per_second {
+    if journey.next_call() is none { break }
+    controls = driver.choose_controls(journey, controls)
+    journey.tick(controls)
+  }
+
+  journey
+}
+
+test "each passenger at a platform needs a stop of their own" {
+  var journey = Journey.new([halt(-9, [1, 3])])
+  journey.run(Controls {}, 100)
+  expect journey.calls[0].doors == [:alighted, :unwanted, :waiting, :unwanted]
+  expect journey.next_call() == 0 and journey.calls[0].next_car() == 3
+}
+
+test "a train that never stops misses every door, and its journey ends" {
+  var journey = Journey.new(route.generate(1))
+  journey.run(Controls { throttle: :full }, 2400)
+  expect journey.next_call() is none
+  expect journey.calls.map(call => call.missed_doors()) == [1, 1, 2, 2, 3]
+}
+
+test "lateness is counted against the next station only, and stops when it's done" {
+  var journey = Journey.new([halt(-9, [1]), halt(100, [1]), halt(200, [1])])
+  journey.run(Controls {}, 25 + 11 * ticks_per_second - 1)
+  expect journey.calls.map(call => call.seconds_in_hand()) == [9, 0, 10]
+  expect journey.calls.all(call => call.seconds_late() == 0)
+  journey.run(Controls {}, 1)
+  expect journey.calls.map(call => call.seconds_late()) == [0, 1, 0]
+}
+
+test "a careful driver sets everyone down on time" (seed: u32) {
+  journey = driven_well(route.generate(seed))
+  expect journey.next_call() is none
+  for call in journey.calls { expect call.missed_doors() == 0 and call.seconds_late() == 0 }
+}

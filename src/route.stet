@@ -1,0 +1,67 @@
+// The branch line: its stations, who gets off at each, and the timetable.
+import random
+import ./consist { Car, bunched_pitch, car_count, slack }
+import ./door { Platform }
+import ./units { step }
+
+pub data Station {
+  name: Text,
+  platform: Platform,
+  // The cars that have a passenger for this station, from the front.
+  cars: List<Car>,
+  // The time allowed, from finishing with the station before to finishing with this one.
+  seconds_allowed: Int,
+}
+
+// The line gets busier as it goes.
+const passenger_counts = [1, 1, 2, 2, 3]
+
+const halt_names: List<Text> = [
+  "Little Doormat", "Nether Inch", "Tiptoe Halt", "Great Smidgen", "Thimble Green",
+  "Scant Crossing", "Upper Crumb", "Blink Lane", "Narrowly", "Wee Ledge", "Stamp End",
+  "Barely-on-Sea",
+]
+
+// How far apart the platforms are, in steps.
+const shortest_run = 70
+const longest_run = 150
+
+// Allows for the run at 7 steps a second, for starting and stopping, for each passenger, and for
+// crawling from the first of their doors to the last. A careful driver has about 5 seconds in hand.
+fn seconds_allowed(steps_driven: Int, cars: [Car]) -> Int {
+  steps_driven / 7 + 11 + 4 * cars.size + 4 * (cars[cars.size - 1] - cars[0])
+}
+
+pub fn generate(seed: u32) -> List<Station> {
+  var rng = random.new(seed), stations = List<Station>(), steps_along = 0, last_car = 0
+  names = rng.sample(halt_names, passenger_counts.size)
+  every_car = List.filled_by(car_count, index => Car(index + 1))
+  for index, passengers in passenger_counts {
+    run = rng.between(shortest_run, longest_run)
+    cars = rng.sample(every_car, passengers).sorted()
+    steps_along += run
+
+    // The further back the last door is, the further the engine has to go.
+    steps_driven = run + (cars[passengers - 1] - last_car) * (bunched_pitch + slack) / step
+    last_car = cars[passengers - 1]
+    stations.push(Station {
+      name: names[index],
+      platform: Platform { steps_along },
+      cars,
+      seconds_allowed: seconds_allowed(steps_driven, cars),
+    })
+  }
+
+  stations
+}
+
+test "a line has five different stations in order, and nine passengers" (seed: u32) {
+  stations = generate(seed)
+  expect Set.of(stations.map(station => station.name)).size == 5
+  expect stations.map(station => Set.of(station.cars).size) == [1, 1, 2, 2, 3]
+  for index in 1..stations.size {
+    expect stations[index].platform.steps_along - stations[index - 1].platform.steps_along >= 70
+  }
+}
+
+expect generate(1) == generate(1) and generate(1) != generate(2)
