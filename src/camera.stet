@@ -1,5 +1,6 @@
 // Which column of the screen shows each place on the line.
-import ./consist { car_count, engine }
+import ./consist { Car, engine }
+import ./door { Platform }
 import ./train { Train }
 import ./units { step }
 
@@ -25,3 +26,21 @@ pub fn Camera.following(train: Train) -> Camera {
 }
 
 pub fn Camera.column_of(self, position: Int) -> Int { (position - @left_edge).floor_div(column) }
+
+// A doorway and a platform are each drawn two columns wide, from these columns.
+pub fn Camera.doorway_column(self, train: Train, car: Car) -> Int {
+  @column_of(door.doorway_start(train, car))
+}
+
+pub fn Camera.platform_column(self, platform: Platform) -> Int { @column_of(platform.start()) }
+
+// A stopped car's door shares a column with the platform if, and only if, the two really overlap.
+pub proof fn stopped_doors_are_shown_truly(train: Train, car: Car, platform: Platform) {
+  require train.is_still(car)
+
+  claim door.overlaps(train, car, platform)
+    == ((
+      Camera.following(train).doorway_column(train, car)
+        - Camera.following(train).platform_column(platform)
+    ).abs() < 2)
+}

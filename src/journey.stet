@@ -29,6 +29,8 @@ pub fn Call.next_car(self) -> Car? {
   index + 1
 }
 
+pub fn Call.alighted(self) -> Int { @doors.count(door => door is :alighted) }
+
 pub fn Call.missed_doors(self) -> Int { @doors.count(door => door is :missed) }
 
 // Whole seconds until the call is late, which are negative once it is.

@@ -9,7 +9,11 @@ import extra/term_ui as ui
 import ./view { App }
 
 // Stop a loose-coupled train with the right door beside a platform one step wide.
-data Options is cli.Cli {}
+data Options {
+  line: u32?,  // drive this line again, in place of a new one
+}
+
+Options is cli.Cli { line as "--line NUMBER" }
 
 // How long the program has to finish after a signal such as SIGTERM.
 const time_to_stop = 5s
@@ -28,8 +32,8 @@ fn run_on_screen(edit app: App) -> ui.Ending {
 }
 
 fn main() -> u8 {
-  _ = cli.read<Options>("smallest-station") catch e { return cli.report(e) }
-  var app = App {}
+  options = cli.read<Options>("smallest-station") catch e { return cli.report(e) }
+  var app = App.new(options.line else u32(Random.below(100_000)))
   ending = run_on_screen(edit app) catch e {
     return io.report(1, "smallest-station: can't use the terminal: {e}")
   }

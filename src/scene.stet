@@ -3,14 +3,21 @@
 import extra/tui { Frame, Style }
 import ./camera { Camera }
 import ./consist { Car, Vehicle, car_count, engine, vehicle_length }
+import ./door { Door }
+import ./journey { Call, Journey }
 import ./train { Train }
+import ./units
 
 const vehicle_columns = vehicle_length / camera.column
 
 // How far above the rail each part of a vehicle is.
+const speech_height = 6
 const roof_height = 5
+const window_height = 4
 const floor_height = 2
 const wheel_height = 1
+
+const nameboard_height = 8
 
 const engine_art = [
   "▄▄▄▄▄  ▄▄ ",
@@ -28,9 +35,29 @@ const car_art = [
 
 const wheel_turns = ["◐", "◓", "◑", "◒"]
 
-pub fn draw(edit frame: Frame, train: Train) {
-  view = Camera.following(train)
+// A passenger who has been carried past keeps shouting until the platform is this far behind.
+const shouting_distance = 20 * units.step
+
+pub fn draw(edit frame: Frame, run: Journey) {
+  view = Camera.following(run.train)
   draw_track(edit frame, view)
+  for call in run.calls { draw_nameboard(edit frame, view, call) }
+  draw_train(edit frame, view, run.train)
+  for call in run.calls {
+    draw_platform(edit frame, view, call)
+    for car in 1..=car_count {
+      draw_missed_passenger(edit frame, view, run.train, call, car)
+    }
+  }
+
+  if run.next_call() is some(index) {
+    for car in 1..=car_count {
+      draw_door(edit frame, view.doorway_column(run.train, car), run.calls[index].door(car))
+    }
+  }
+}
+
+fn draw_train(edit frame: Frame, view: Camera, train: Train) {
   draw_vehicle(edit frame, view, train, engine, engine_art, Style { color: :green })
   for car in 1..=car_count {
     draw_vehicle(edit frame, view, train, car, car_art, Style { color: :red })
@@ -80,4 +107,51 @@ fn draw_coupling(edit frame: Frame, view: Camera, train: Train, car: Car) {
   }
 
   put(edit frame, front, floor_height, chain, Style { color: :yellow })
+}
+
+// The board stands behind the train, on a post that rises from the platform.
+fn draw_nameboard(edit frame: Frame, view: Camera, call: Call) {
+  post = view.platform_column(call.station.platform)
+  for height in floor_height..nameboard_height { put(edit frame, post, height, "▕▏", Style {}) }
+
+  board = " {call.station.name} "
+  style = Style { bold: true, reverse: true }
+  put(edit frame, post + 1 - board.size / 2, nameboard_height, board, style)
+}
+
+// There's no room on the platform, so those who have got off stand on the grass beside it.
+fn draw_platform(edit frame: Frame, view: Camera, call: Call) {
+  column = view.platform_column(call.station.platform)
+  for height in -1..=wheel_height { put(edit frame, column, height, "██", Style {}) }
+  put(edit frame, column + 2, -1, " ☺".repeat(call.alighted()), Style { color: :green, bold: true })
+}
+
+// Draws over the car's own picture, which has the door shut and nobody behind it.
+fn draw_door(edit frame: Frame, column: Int, state: Door) {
+  match state {
+    :waiting => {
+      style = Style { color: :yellow, bold: true }
+      put(edit frame, column, speech_height, "▼▼", style)
+      put(edit frame, column, window_height, "☺ ", Style { ..style, reverse: true })
+      for height in floor_height..window_height { put(edit frame, column, height, "▓▓", style) }
+    }
+    :open(ticks) => {
+      style = Style { color: :green, bold: true }
+      for height in floor_height..=window_height { put(edit frame, column, height, "  ", style) }
+      stairs_taken = (ticks - 1) * (window_height - floor_height + 1) / door.ticks_to_alight
+      put(edit frame, column, window_height - stairs_taken, "☺", style)
+    }
+    :unwanted | :alighted | :missed => {}
+  }
+}
+
+fn draw_missed_passenger(edit frame: Frame, view: Camera, train: Train, call: Call, car: Car) {
+  if call.door(car) is not :missed { return }
+  :past(distance) = door.alignment(train, car, call.station.platform) else return
+  if distance > shouting_distance { return }
+
+  column = view.doorway_column(train, car)
+  style = Style { color: :red, bold: true }
+  put(edit frame, column, window_height, "☹ ", style)
+  put(edit frame, column - 3, speech_height, "My stop!", style)
 }

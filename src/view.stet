@@ -1,21 +1,34 @@
 // What the screen shows, and what each key does.
 import extra/term_ui as ui
 import ./cab
+import ./journey { Journey }
+import ./route
 import ./scene
-import ./train { Controls, Train }
+import ./signs
+import ./train { Controls }
 import ./units
 
-pub data App { controls: Controls = Controls {}, train: Train = Train.new() }
+pub data App { controls: Controls = Controls {}, run: Journey }
+
+pub fn App.new(seed: u32) -> App { App { run: Journey.new(route.generate(seed)) } }
 
 const tick = 1s / units.ticks_per_second
 
 // This runs again after every key or timer, so the state only changes inside a handler.
 pub fn show(edit app: App) {
-  ui.canvas((edit frame) => scene.draw(edit frame, app.train))
-  ui.canvas(height: :fixed(cab.rows), (edit frame) => cab.draw(edit frame, app.train, app.controls))
+  ui.canvas(height: :fixed(1), (edit frame) => signs.draw_heading(edit frame, app.run))
+  ui.canvas((edit frame) => scene.draw(edit frame, app.run))
+  ui.canvas(height: :fixed(signs.approach_rows), (edit frame) => {
+    signs.draw_approach(edit frame, app.run)
+  })
+
+  ui.canvas(
+    height: :fixed(cab.rows),
+    (edit frame) => cab.draw(edit frame, app.run.train, app.controls),
+  )
   ui.label(" ←→ throttle   ↓↑ brake   Space stop/release   Q quit")
 
-  if ui.every("tick", tick) { app.train.tick(app.controls) }
+  if ui.every("tick", tick) { app.run.tick(app.controls) }
   work_levers(edit app.controls)
   if is_letter_pressed('q') { ui.quit() }
 }

@@ -1,4 +1,7 @@
 // A Session runs the view with no terminal.
+import ./consist
+import ./door { Platform }
+import ./route { Station }
 
 const up = "\x1b[A"
 const down = "\x1b[B"
@@ -8,7 +11,7 @@ const left = "\x1b[D"
 type Player { app: App, session: ui.Session }
 
 fn Player.new(size: (Int, Int) = (80, 24)) -> Player {
-  var player = Player { app: App {}, session: ui.Session.new(size) }
+  var player = Player { app: App.new(1), session: ui.Session.new(size) }
   _ = player.screen()
   player
 }
@@ -65,6 +68,61 @@ test "the couplings are drawn sagging at rest, taut under power and squashed und
   player.press(" ")
   player.wait(45)
   expect player.screen().contains("▀╫▀")
+}
+
+// The train starts with car 1's door at a platform that's -9 steps along.
+fn player_at(steps_along: Int, cars: List<consist.Car>) -> Player {
+  var player = Player.new()
+  halt = Station { name: "Halt", platform: Platform { steps_along }, cars, seconds_allowed: 10 }
+  player.app.run = Journey.new([halt])
+  player
+}
+
+test "the signs say who gets off, how far it is and how the time stands" {
+  var player = player_at(20, [1, 3])
+  screen = player.screen()
+  expect screen.contains("1/1 Halt") and screen.contains("☺ Car 1   ☺ Car 3")
+  expect screen.contains("Car 1's door has 28.5 steps to go.") and screen.contains("Due in 10 s")
+  expect screen.count("▼▼") == 2
+  player.wait(13 * 20)
+  expect player.screen().contains("3 s late")
+}
+
+test "a passenger is seen to get off, and then the next door is called" {
+  var player = player_at(-9, [1, 3])
+  player.wait(1)
+  expect player.screen().contains("Car 1's door is open.") and player.screen().contains("▀  ▀")
+  player.wait(24)
+  screen = player.screen()
+  expect screen.contains("✓ Car 1") and screen.contains("██ ☺") and screen.contains("Car 3's door")
+}
+
+test "an overshoot is shown, and a passenger who's carried past complains" {
+  var player = player_at(-10, [1, 3])
+  expect player.screen().contains("Car 1's door is 0.1 steps past.")
+  player.press("d")
+  player.wait(40)
+  expect player.screen().contains("My stop!") and player.screen().contains("✗ Car 1")
+}
+
+fn column_of(text: Str, line: Str) -> Int {
+  line[..line.find_bytes(text) else panic("{text} isn't in {line}")].char_count()
+}
+
+test "a stopped door is drawn above the platform just when it overlaps" (ticks: u8, steps: u8) {
+  var player = player_at(-10 + Int(steps) % 4, [2])
+  for _ in 0..ticks % 64 { player.app.run.tick(Controls { throttle: :crawl }) }
+  for _ in 0..200 { player.app.run.tick(Controls { handle: :full }) }
+  stopped = player.app.run.train
+  expect stopped.is_still(1)
+
+  // Car 1 has no passenger, so its door is shut, and it's the last one in the row.
+  lines = player.screen().lines().map(line => copy line)
+  floor = lines.find_where(line => line.contains("▀▒▒▀")) else panic("there's no train")
+  (before_door, _) = lines[floor].cut_last_text("▒▒")
+  gap = before_door.char_count() - column_of("██", lines[floor + 1])
+  platform = player.app.run.calls[0].station.platform
+  expect (gap.abs() < 2) == (door.alignment(stopped, 1, platform) is :beside)
 }
 
 test "a screen of any size can be drawn" (columns: u8, rows: u8) {

@@ -1,0 +1,78 @@
+// What the driver is told about the next station, and about the next door to stop for.
+import extra/tui { Frame, Style }
+import ./consist { Car }
+import ./door { Alignment, Door }
+import ./journey { Call, Journey }
+import ./units { in_steps, step }
+
+pub const approach_rows = 2
+
+// The approach is a ruler with a column to a step, which ends at the platform.
+const ruler_start = 10
+const ruler_steps = 60
+
+const muted = Style { dim: true }
+
+pub fn draw_heading(edit frame: Frame, run: Journey) {
+  index = run.next_call() else return frame.put(1, 0, "End of the line", Style { bold: true })
+  call = run.calls[index]
+  frame.put(1, 0, "{index + 1}/{run.calls.size} {call.station.name}", Style { bold: true })
+  for place, car in call.station.cars {
+    (mark, color) = door_mark(call.door(car))
+    frame.put(25 + 10 * place, 0, "{mark} Car {car}", Style { color })
+  }
+
+  seconds = call.seconds_in_hand()
+  if seconds >= 0 {
+    frame.put(65, 0, "Due in {seconds} s", Style {})
+  } else {
+    frame.put(65, 0, "{call.seconds_late()} s late", Style { color: :red, bold: true })
+  }
+}
+
+pub table door_mark(state: Door) -> (Str, tui.Color) {
+  :unwanted => (" ", :usual)
+  :waiting  => ("☺", :yellow)
+  :open(_)  => ("☺", :green)
+  :alighted => ("✓", :green)
+  :missed   => ("✗", :red)
+}
+
+pub fn draw_approach(edit frame: Frame, run: Journey) {
+  call = run.calls[run.next_call() else return]
+  car = call.next_car() else panic("the next call has a passenger")
+  alignment = door.alignment(run.train, car, call.station.platform)
+  draw_ruler(edit frame, alignment)
+
+  (_, color) = door_mark(call.door(car))
+  frame.put(ruler_start, 1, advice(call, car, alignment), Style { color, bold: true })
+}
+
+fn draw_ruler(edit frame: Frame, alignment: Alignment) {
+  platform_column = ruler_start + ruler_steps
+  frame.put(1, 0, "Approach", muted)
+  frame.put(ruler_start, 0, "·".repeat(ruler_steps), muted)
+  for steps in 10..=ruler_steps by 10 { frame.put(platform_column - steps, 0, "{steps}", muted) }
+  frame.put(platform_column, 0, "█", Style {})
+
+  // A door that's further off than the ruler is long waits at its start.
+  column = match alignment {
+    :short(distance) => platform_column - min(distance.ceil_div(step), ruler_steps)
+    :beside => platform_column
+    :past(distance) => platform_column + distance.ceil_div(step)
+  }
+
+  frame.put(column, 0, "☺", Style { color: :yellow, bold: true })
+}
+
+fn advice(call: Call, car: Car, alignment: Alignment) -> Text {
+  if call.door(car) is :open(_) { return "Car {car}'s door is open. Hold still!" }
+
+  match alignment {
+    :short(distance) => "Car {car}'s door has {in_steps(distance)} steps to go."
+    :beside => "Car {car}'s door is at the platform, but the car is moving."
+    :past(distance) => {
+      "Car {car}'s door is {in_steps(distance)} steps past. If it won't spring back, drive on."
+    }
+  }
+}
