@@ -1,12 +1,14 @@
-// The driver's instruments: a row of gauges below the vehicles, the two levers and the speed.
+// The driver's instruments: gauges below the vehicles, the two levers and the speed.
 import extra/tui { Frame, Style }
 import ./brake { Handle }
 import ./camera
-import ./consist { Vehicle, engine, vehicle_count }
-import ./train { Controls, Throttle, Train }
+import ./consist { Vehicle, car_count, engine, vehicle_count }
+import ./journey { Journey }
+import ./tea { Cup }
+import ./train { Controls, Throttle }
 import ./units
 
-pub const rows = 5
+pub const rows = 6
 
 const muted = Style { dim: true }
 
@@ -14,7 +16,10 @@ const muted = Style { dim: true }
 const gauge_pitch = 12
 const gauge_columns = 10
 
-pub fn draw(edit frame: Frame, train: Train, controls: Controls) {
+const tea_levels = ["_", "▁", "▂", "▃", "▄", "▅", "▆", "▇", "█"]
+
+pub fn draw(edit frame: Frame, run: Journey, controls: Controls) {
+  train = run.train
   frame.put(1, 1, "Brakes", muted)
   for vehicle in 0..vehicle_count {
     column = gauge_column(vehicle)
@@ -22,11 +27,14 @@ pub fn draw(edit frame: Frame, train: Train, controls: Controls) {
     frame.put(column, 1, pressure_bar(train.brake.pressure(vehicle)), Style { color: :cyan })
   }
 
+  frame.put(1, 2, "Tea", muted)
+  for car in 1..=car_count { draw_cup(edit frame, gauge_column(car), 2, run.cup(car)) }
+
   throttles = Throttle.all.map(notch => notch.label)
-  draw_lever(edit frame, 3, "Throttle", throttles, Int(controls.throttle), :green)
+  draw_lever(edit frame, 4, "Throttle", throttles, Int(controls.throttle), :green)
   draw_lever(
     edit frame,
-    4,
+    5,
     "Brake",
     Handle.all.map(notch => notch.label),
     Int(controls.handle),
@@ -34,7 +42,7 @@ pub fn draw(edit frame: Frame, train: Train, controls: Controls) {
   )
 
   speed = units.in_steps(train.speeds[engine] * units.ticks_per_second)
-  frame.put(gauge_column(engine), 3, "{speed} steps a second", Style {})
+  frame.put(gauge_column(engine), 4, "{speed} steps a second", Style {})
 }
 
 fn gauge_column(vehicle: Vehicle) -> Int {
@@ -45,6 +53,17 @@ fn gauge_column(vehicle: Vehicle) -> Int {
 fn pressure_bar(pressure: brake.Pressure) -> Text {
   filled = (pressure * gauge_columns).ceil_div(brake.full_pressure)
   "━".repeat(filled) + "·".repeat(gauge_columns - filled)
+}
+
+fn draw_cup(edit frame: Frame, column: Int, row: Int, cup: Cup) {
+  level = tea_levels[cup.spoons]
+  frame.put(column + 2, row, "│  ├╮", Style {})
+  frame.put(column + 3, row, level.repeat(2), Style { color: :yellow })
+  if cup.is_splashing() {
+    splash = Style { color: :red, bold: true }
+    frame.put(column, row, "°∴", splash)
+    frame.put(column + 7, row, "∴°·", splash)
+  }
 }
 
 fn draw_lever(edit frame: Frame, row: Int, title: Str, notches: [Str], at: Int, color: tui.Color) {

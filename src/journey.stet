@@ -3,6 +3,7 @@ import arrays
 import ./consist { Car, car_count }
 import ./door { Door, is_safe_to_open }
 import ./route { Station }
+import ./tea { Cup }
 import ./train { Controls, Train }
 import ./units { ticks_per_second }
 
@@ -11,6 +12,8 @@ pub type Call {
   doors: [Door; car_count],
   // How long this has been the next station.
   ticks: Int = 0,
+  // The spoons of tea that were spilled in that time.
+  pub readonly spilled: Int = 0,
 }
 
 fn Call.new(take station: Station) -> Call {
@@ -50,13 +53,23 @@ fn Call.work_doors(edit self, train: Train) {
   @doors = arrays.filled_by(index => @doors[index].next(train, index + 1, @station.platform))
 }
 
-pub type Journey { pub readonly train: Train, pub readonly calls: List<Call> }
+pub type Journey {
+  pub readonly train: Train,
+  pub readonly calls: List<Call>,
+  cups: [Cup; car_count],
+}
   // A door is open only while its own car is still and its doorway overlaps the platform.
   claim every call in @calls { call.is_safe(@train) }
 
 pub fn Journey.new(stations: [Station]) -> Journey {
-  Journey { train: Train.new(), calls: stations.map(station => Call.new(station)) }
+  Journey {
+    train: Train.new(),
+    calls: stations.map(station => Call.new(station)),
+    cups: [Cup.new(); car_count],
+  }
 }
+
+pub fn Journey.cup(self, car: Car) -> Cup { @cups[car - 1] }
 
 // The position of the first call that still has a passenger, or none if the journey is over.
 pub fn Journey.next_call(self) -> Size? { @calls.find_where(call => call.next_car() is not none) }
@@ -70,7 +83,21 @@ pub fn Journey.tick(edit self, controls: Controls) {
     }
   }
 
-  if @next_call() is some(index) { @calls[index].ticks += 1 }
+  next_call = @next_call()
+  before = @train
   @train.tick(controls)
   for edit call in @calls { call.work_doors(@train) }
+
+  // Once the journey is over, nothing more goes on its record.
+  edit call = @calls[next_call else return]
+  call.ticks += 1
+  for index, edit cup in @cups {
+    car = index + 1
+    call.spilled += cup.shake(@train.speeds[car] - before.speeds[car])
+  }
+
+  // The trolley comes round between stations.
+  if call.next_car() is none {
+    for edit cup in @cups { cup.top_up() }
+  }
 }

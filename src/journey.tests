@@ -1,3 +1,4 @@
+import ./brake
 import ./door { Platform }
 import ./driver
 
@@ -43,8 +44,42 @@ test "lateness is counted against the next station only, and stops when it's don
   expect journey.calls.map(call => call.seconds_late()) == [0, 1, 0]
 }
 
-test "a careful driver sets everyone down on time" (seed: u32) {
+test "a careful driver sets everyone down on time, and spills nothing" (seed: u32) {
   journey = driven_well(route.generate(seed))
   expect journey.next_call() is none
   for call in journey.calls { expect call.missed_doors() == 0 and call.seconds_late() == 0 }
+  expect journey.calls.all(call => call.spilled == 0)
+}
+
+fn Journey.tea_left(self) -> Int { @cups.sum(cup => cup.spoons) }
+
+test "snatching the slack spills tea, and so does braking hard, but not the light brake" {
+  var snatched = Journey.new([halt(1000, [1])])
+  snatched.run(Controls { throttle: :full }, 100)
+  expect snatched.calls[0].spilled > 0
+
+  var journey = Journey.new([halt(1000, [1])])
+  journey.run(Controls { throttle: :half }, 100)
+  journey.run(Controls { throttle: :full }, 200)
+  expect journey.calls[0].spilled == 0
+  handle = each(brake.Handle.light, :full)
+  journey.run(Controls { handle }, 300)
+  expect (journey.calls[0].spilled > 0) == (handle is :full)
+}
+
+test "the record counts just what left the cups" (moves: List<(Controls, u8)>) {
+  var journey = Journey.new([halt(1_000_000, [1])])
+  for (controls, ticks) in moves {
+    journey.run(controls, Int(ticks))
+    expect journey.calls[0].spilled + journey.tea_left() == 32
+  }
+}
+
+test "the cups are topped up after each station, and a finished record stays as it is" {
+  var journey = Journey.new([halt(20, [1])])
+  while journey.next_call() is not none { journey.tick(Controls { throttle: :full }) }
+  finished = journey.calls
+  expect finished[0].spilled > 0 and journey.tea_left() == 32
+  journey.run(Controls { handle: :full }, 300)
+  expect journey.calls == finished
 }

@@ -22,10 +22,7 @@ pub fn show(edit app: App) {
     signs.draw_approach(edit frame, app.run)
   })
 
-  ui.canvas(
-    height: :fixed(cab.rows),
-    (edit frame) => cab.draw(edit frame, app.run.train, app.controls),
-  )
+  ui.canvas(height: :fixed(cab.rows), (edit frame) => cab.draw(edit frame, app.run, app.controls))
   ui.label(" ←→ throttle   ↓↑ brake   Space stop/release   Q quit")
 
   if ui.every("tick", tick) { app.run.tick(app.controls) }

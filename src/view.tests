@@ -125,6 +125,15 @@ test "a stopped door is drawn above the platform just when it overlaps" (ticks: 
   expect (gap.abs() < 2) == (door.alignment(stopped, 1, platform) is :beside)
 }
 
+test "a cup splashes when it's jolted, and then shows what's left" {
+  var player = Player.new()
+  expect player.screen().count("│██├╮") == 4
+  player.press("ddd")
+  while not player.screen().contains("∴°") { player.wait(1) }
+  player.wait(100)
+  expect player.screen().count("│██├╮") < 4 and not player.screen().contains("∴°")
+}
+
 test "a screen of any size can be drawn" (columns: u8, rows: u8) {
   _ = Player.new((Int(columns), Int(rows)))
 }
