@@ -6,7 +6,8 @@ import io
 import screen_io { ScreenIo }
 import terminal
 import extra/term_ui as ui
-import ./view { App }
+import ./app { App }
+import ./view
 
 // Stop a loose-coupled train with the right door beside a platform one step wide.
 data Options {

@@ -1,32 +1,41 @@
 // What the screen shows, and what each key does.
 import extra/term_ui as ui
+import extra/tui { Style }
+import ./app { App }
 import ./cab
-import ./journey { Journey }
-import ./route
+import ./record
 import ./scene
 import ./signs
 import ./train { Controls }
 import ./units
 
-pub data App { controls: Controls = Controls {}, run: Journey }
-
-pub fn App.new(seed: u32) -> App { App { run: Journey.new(route.generate(seed)) } }
-
 const tick = 1s / units.ticks_per_second
 
+const key_style = Style { color: :cyan }
+
 // This runs again after every key or timer, so the state only changes inside a handler.
-pub fn show(edit app: App) {
-  ui.canvas(height: :fixed(1), (edit frame) => signs.draw_heading(edit frame, app.run))
-  ui.canvas((edit frame) => scene.draw(edit frame, app.run))
+pub fn show(edit game: App) {
+  draw_journey(game)
+  match game.phase {
+    :driving | :ending(_) => drive(edit game)
+    :finished => show_record(edit game)
+  }
+}
+
+fn draw_journey(game: App) {
+  ui.canvas(height: :fixed(1), (edit frame) => signs.draw_heading(edit frame, game.run))
+  ui.canvas((edit frame) => scene.draw(edit frame, game.run))
   ui.canvas(height: :fixed(signs.approach_rows), (edit frame) => {
-    signs.draw_approach(edit frame, app.run)
+    signs.draw_approach(edit frame, game.run)
   })
 
-  ui.canvas(height: :fixed(cab.rows), (edit frame) => cab.draw(edit frame, app.run, app.controls))
-  ui.label(" ←→ throttle   ↓↑ brake   Space stop/release   Q quit")
+  ui.canvas(height: :fixed(cab.rows), (edit frame) => cab.draw(edit frame, game.run, game.controls))
+  ui.label(" ←→ throttle   ↓↑ brake   Space stop/release   Q quit", style: key_style)
+}
 
-  if ui.every("tick", tick) { app.run.tick(app.controls) }
-  work_levers(edit app.controls)
+fn drive(edit game: App) {
+  if ui.every("tick", tick) { game.tick() }
+  work_levers(edit game.controls)
   if is_letter_pressed('q') { ui.quit() }
 }
 
@@ -39,6 +48,28 @@ fn work_levers(edit controls: Controls) {
   if ui.is_pressed(:down) or is_letter_pressed('s') { controls.handle = controls.handle.harder }
   if ui.is_pressed(:up) or is_letter_pressed('w') { controls.handle = controls.handle.softer }
   if ui.is_pressed(:char(' ')) { controls = controls.stopped_or_released() }
+}
+
+fn show_record(edit game: App) {
+  notice("Journey record for line {game.line}", () => {
+    for line in record.lines(game.run.calls) { ui.label(line) }
+    show_keys("Enter next line   R this line again   Q quit")
+    if ui.is_pressed(:enter) { game = App.new(game.line +% 1) }
+    if is_letter_pressed('r') { game = App.new(game.line) }
+  })
+}
+
+// A box over the picture. It takes all the keys, so it has to handle Q itself.
+fn notice(title: Str, contents: fn()) {
+  ui.dialog(title, title, width: :fixed(64), () => ui.column(padding: (2, 1), () => {
+    contents()
+    if is_letter_pressed('q') { ui.quit() }
+  }))
+}
+
+fn show_keys(keys: Str) {
+  ui.label("")
+  ui.label(keys, style: key_style)
 }
 
 // Caps Lock mustn't cost the player their brake.

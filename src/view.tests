@@ -1,6 +1,7 @@
 // A Session runs the view with no terminal.
 import ./consist
 import ./door { Platform }
+import ./journey { Journey }
 import ./route { Station }
 
 const up = "\x1b[A"
@@ -17,8 +18,8 @@ fn Player.new(size: (Int, Int) = (80, 24)) -> Player {
 }
 
 fn Player.screen(edit self) -> Text {
-  edit app = @app
-  frame = @session.render((edit provider) => with ui.View = edit provider { show(edit app) })
+  edit game = @app
+  frame = @session.render((edit provider) => with ui.View = edit provider { show(edit game) })
   frame.text()
 }
 
@@ -132,6 +133,20 @@ test "a cup splashes when it's jolted, and then shows what's left" {
   while not player.screen().contains("∴°") { player.wait(1) }
   player.wait(100)
   expect player.screen().count("│██├╮") < 4 and not player.screen().contains("∴°")
+}
+
+test "the record comes up after the last station, and offers this line or the next" {
+  var player = player_at(-9, [1])
+  player.wait(25 + 39)
+  expect player.screen().contains("End of the line") and not player.screen().contains("record")
+  player.wait(1)
+  expect player.screen().contains("Journey record for line 1")
+  expect player.screen().contains("Flawless.")
+
+  (key, line) = each(("r", 1), ("\r", 2))
+  player.press(key)
+  expect player.app.run.calls.map(call => call.station) == route.generate(u32(line))
+  expect player.screen().contains("1/5")
 }
 
 test "a screen of any size can be drawn" (columns: u8, rows: u8) {

@@ -1,0 +1,32 @@
+// The state of a session of play. There are no ports here, so the caller says when a tick is due.
+import ./journey { Journey }
+import ./route
+import ./train { Controls }
+import ./units { ticks_per_second }
+
+// The last passenger's exit stays on the screen for this long before the record covers it.
+const curtain_ticks = 2 * ticks_per_second
+
+pub type Phase =
+  | driving
+  | ending(Int)  // with this many ticks left
+  | finished
+
+pub data App {
+  // The number that the line was generated from.
+  line: u32,
+  run: Journey,
+  controls: Controls = Controls {},
+  phase: Phase = :driving,
+}
+
+pub fn App.new(line: u32) -> App { App { line, run: Journey.new(route.generate(line)) } }
+
+pub fn App.tick(edit self) {
+  @run.tick(@controls)
+  match @phase {
+    :driving => if @run.next_call() is none { @phase = :ending(curtain_ticks) }
+    :ending(ticks) => @phase = if ticks > 1 { :ending(ticks - 1) } else { :finished }
+    :finished => {}
+  }
+}

@@ -1,0 +1,48 @@
+// The record of a finished journey: lateness, missed doors and spilled tea.
+import ./journey { Call }
+
+pub data Marks { seconds_late: Int, missed_doors: Int, spoons_spilled: Int }
+
+fn totals(calls: [Call]) -> Marks {
+  Marks {
+    seconds_late: calls.sum(call => call.seconds_late()),
+    missed_doors: calls.sum(call => call.missed_doors()),
+    spoons_spilled: calls.sum(call => call.spilled),
+  }
+}
+
+// A missed door costs more than the time that skipping the stop would save.
+fn Marks.demerits(self) -> Int { @seconds_late + 30 * @missed_doors + @spoons_spilled }
+
+table verdict(demerits: Int) -> Str {
+  0        => "Flawless. The stationmaster has had to sit down."
+  1..=20   => "A credit to the branch line."
+  21..=60  => "Respectable, though there has been some tutting."
+  61..=150 => "Letters will be written to the parish newsletter."
+  else     => "The passengers are asking about the bus."
+}
+
+fn row(name: Str, late: Str, missed: Str, spilled: Str) -> Text {
+  name.pad_end(16) + late.pad_start(10) + missed.pad_start(15) + spilled.pad_start(14)
+}
+
+fn Marks.as_row(self, name: Str) -> Text {
+  late = if @seconds_late == 0 { "on time" } else { "{@seconds_late} s" }
+  row(name, late, "{@missed_doors}", @spoons_spilled.with_noun("spoon", "spoons"))
+}
+
+pub fn lines(calls: [Call]) -> List<Text> {
+  heading = row("Station", "Lateness", "Missed doors", "Spilled tea")
+  rule = "─".repeat(heading.size)
+  total = totals(calls)
+
+  var rows: List<Text> = [heading, rule]
+  for index, call in calls {
+    rows.push(totals(calls[index..=index]).as_row(call.station.name))
+  }
+
+  rows.append([rule, total.as_row("In all"), ""])
+  rows.push("Demerits: {total.demerits()}")
+  rows.push(verdict(total.demerits()))
+  rows
+}

@@ -1,0 +1,38 @@
+import ./door { Platform }
+import ./journey { Journey }
+import ./route { Station }
+import ./train { Controls }
+
+test "the record has a row for each station, and adds them up" {
+  var run = Journey.new([
+    Station { name: "Here", platform: Platform { steps_along: -9 }, cars: [1], seconds_allowed: 5 },
+    Station {
+      name: "Near",
+      platform: Platform { steps_along: 9 },
+      cars: [1, 2],
+      seconds_allowed: 1,
+    },
+    Station { name: "Far", platform: Platform { steps_along: 90 }, cars: [4], seconds_allowed: 2 },
+  ])
+
+  for _ in 0..25 { run.tick(Controls {}) }
+  while run.next_call() is not none { run.tick(Controls { throttle: :full }) }
+  expect lines(run.calls) == [
+    "Station           Lateness   Missed doors   Spilled tea",
+    "───────────────────────────────────────────────────────",
+    "Here               on time              0      0 spoons",
+    "Near                   4 s              2      3 spoons",
+    "Far                    8 s              1      0 spoons",
+    "───────────────────────────────────────────────────────",
+    "In all                12 s              3      3 spoons",
+    "",
+    "Demerits: 105",
+    "Letters will be written to the parish newsletter.",
+  ]
+}
+
+test verdict {
+  0   => "Flawless. The stationmaster has had to sit down."
+  1   => "A credit to the branch line."
+  270 => "The passengers are asking about the bus."
+}
