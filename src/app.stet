@@ -8,7 +8,9 @@ import ./units { ticks_per_second }
 const curtain_ticks = 2 * ticks_per_second
 
 pub type Phase =
+  | briefing
   | driving
+  | paused
   | ending(Int)  // with this many ticks left
   | finished
 
@@ -17,16 +19,18 @@ pub data App {
   line: u32,
   run: Journey,
   controls: Controls = Controls {},
-  phase: Phase = :driving,
+  phase: Phase,
 }
 
-pub fn App.new(line: u32) -> App { App { line, run: Journey.new(route.generate(line)) } }
+pub fn App.new(line: u32, phase: Phase) -> App {
+  App { line, run: Journey.new(route.generate(line)), phase }
+}
 
 pub fn App.tick(edit self) {
   @run.tick(@controls)
   match @phase {
     :driving => if @run.next_call() is none { @phase = :ending(curtain_ticks) }
     :ending(ticks) => @phase = if ticks > 1 { :ending(ticks - 1) } else { :finished }
-    :finished => {}
+    :briefing | :paused | :finished => {}
   }
 }

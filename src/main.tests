@@ -35,3 +35,18 @@ test "it says so if there's no terminal" {
   Terminal.attached = false
   expect main() == 1 and Log.lines.any(line => line.contains("can't use the terminal"))
 }
+
+test "a whole journey at full throttle ends in a record" {
+  run_as_written()
+  set_time_limit(120s)
+  Env.arguments = ["--line", "42"]
+  Stdin.after(1s, "\rddd")
+  Stdin.after(120s, "q")
+  expect main() == 0 and Stdout.out.contains("Journey record for line 42")
+  expect Stdout.out.contains("asking about the bus")
+}
+
+test "a line's number is checked" {
+  Env.arguments = ["--line", each("-1", "4294967296", "north")]
+  expect main() == 2
+}

@@ -13,10 +13,28 @@ const tick = 1s / units.ticks_per_second
 
 const key_style = Style { color: :cyan }
 
+const briefing = """
+  Each platform is one step wide. Stop each waiting
+  passenger's door beside it, and keep that car still until
+  they're off. There's no reverse, so take the doors in
+  order from the front.
+
+    → ←  or  D A    open and close the throttle
+    ↓ ↑  or  S W    apply and ease the brake
+    Space           shut off and brake hard, or release
+
+  The brake is slow, and reaches the last car last. From
+  full speed, Light needs about 35 steps. Crawl up to the
+  platform and stop a little early, as the cars run on.
+  Harsh starts and stops spill the tea.
+  """
+
 // This runs again after every key or timer, so the state only changes inside a handler.
 pub fn show(edit game: App) {
   draw_journey(game)
   match game.phase {
+    :briefing => show_briefing(edit game)
+    :paused => show_pause(edit game)
     :driving | :ending(_) => drive(edit game)
     :finished => show_record(edit game)
   }
@@ -30,13 +48,17 @@ fn draw_journey(game: App) {
   })
 
   ui.canvas(height: :fixed(cab.rows), (edit frame) => cab.draw(edit frame, game.run, game.controls))
-  ui.label(" ←→ throttle   ↓↑ brake   Space stop/release   Q quit", style: key_style)
+  ui.label(" ←→ throttle   ↓↑ brake   Space stop/release   P pause or quit", style: key_style)
 }
 
 fn drive(edit game: App) {
   if ui.every("tick", tick) { game.tick() }
   work_levers(edit game.controls)
-  if is_letter_pressed('q') { ui.quit() }
+
+  // Q is next to W and A, so it only pauses here, and a slip doesn't throw the journey away.
+  if is_letter_pressed('p') or is_letter_pressed('q') or ui.is_pressed(:escape) {
+    game.phase = if game.phase is :driving { :paused } else { :finished }
+  }
 }
 
 fn work_levers(edit controls: Controls) {
@@ -50,12 +72,32 @@ fn work_levers(edit controls: Controls) {
   if ui.is_pressed(:char(' ')) { controls = controls.stopped_or_released() }
 }
 
+fn show_briefing(edit game: App) {
+  notice("The Smallest Station", () => {
+    ui.text(briefing)
+    show_keys("Enter drive   Q quit")
+    if ui.is_pressed(:enter) { game.phase = :driving }
+  })
+}
+
+fn show_pause(edit game: App) {
+  notice("Paused on line {game.line}", () => {
+    ui.text(briefing)
+    show_keys("Enter carry on   R start again   Q quit")
+    if ui.is_pressed(:enter) or is_letter_pressed('p') or ui.is_pressed(:escape) {
+      game.phase = :driving
+    }
+
+    if is_letter_pressed('r') { game = App.new(game.line, :driving) }
+  })
+}
+
 fn show_record(edit game: App) {
   notice("Journey record for line {game.line}", () => {
     for line in record.lines(game.run.calls) { ui.label(line) }
     show_keys("Enter next line   R this line again   Q quit")
-    if ui.is_pressed(:enter) { game = App.new(game.line +% 1) }
-    if is_letter_pressed('r') { game = App.new(game.line) }
+    if ui.is_pressed(:enter) { game = App.new(game.line +% 1, :driving) }
+    if is_letter_pressed('r') { game = App.new(game.line, :driving) }
   })
 }
 

@@ -12,7 +12,7 @@ const left = "\x1b[D"
 type Player { app: App, session: ui.Session }
 
 fn Player.new(size: (Int, Int) = (80, 24)) -> Player {
-  var player = Player { app: App.new(1), session: ui.Session.new(size) }
+  var player = Player { app: App.new(1, :driving), session: ui.Session.new(size) }
   _ = player.screen()
   player
 }
@@ -149,6 +149,43 @@ test "the record comes up after the last station, and offers this line or the ne
   expect player.screen().contains("1/5")
 }
 
-test "a screen of any size can be drawn" (columns: u8, rows: u8) {
-  _ = Player.new((Int(columns), Int(rows)))
+test "nothing happens until the briefing has been read" {
+  var player = Player.new()
+  player.app = App.new(1, :briefing)
+  player.press("ddd")
+  player.wait(100)
+  expect player.screen().contains("spill the tea.") and player.app.controls == Controls {}
+  expect player.app.run.calls == App.new(1, :briefing).run.calls
+  player.press("\r")
+  expect player.app.phase is :driving
+}
+
+test "a pause stops the train and the clock, and then they carry on" {
+  var player = Player.new(), unpaused = Player.new()
+  player.press("dd")
+  player.wait(30)
+  player.press(each("p", "q", "\x1b"))
+  player.wait(100)
+  expect player.screen().contains("Paused")
+  player.press("\r")
+  player.wait(30)
+
+  unpaused.press("dd")
+  unpaused.wait(60)
+  expect player.app.run.train.fronts == unpaused.app.run.train.fronts
+  expect player.app.run.calls == unpaused.app.run.calls
+}
+
+test "it takes a second Q to quit a journey" {
+  var player = Player.new()
+  player.press("q")
+  expect not player.session.has_quit()
+  player.press("q")
+  expect player.session.has_quit()
+}
+
+test "a screen of any size can be drawn" (columns: u8, rows: u8, phase: app.Phase) {
+  var player = Player.new((Int(columns), Int(rows)))
+  player.app.phase = phase
+  _ = player.screen()
 }

@@ -28,9 +28,12 @@ fn main() {
   :started(child) = exec.start(program, options) else panic("it didn't start")
   terminal = Exec.stream(child, :input) else panic("it has no terminal")
   var screen = tui.Pane.new(80, 24, 0)
-  wait_for(terminal, edit screen, "[Off]")
-  terminal.add("\x1b[B".bytes)
-  wait_for(terminal, edit screen, "[Light]")
+  wait_for(terminal, edit screen, "The Smallest Station")
+  terminal.add("\r\x1b[C".bytes)
+  wait_for(terminal, edit screen, "[Crawl]")
+  wait_for(terminal, edit screen, "1.4 steps a second")
+  terminal.add("q".bytes)
+  wait_for(terminal, edit screen, "Paused on line")
   terminal.add("q".bytes)
 
   // Read to the end, since it can't end while the terminal's buffer is full.
