@@ -5,7 +5,8 @@ import ./camera { Camera }
 import ./consist { Car, Vehicle, car_count, engine, vehicle_length }
 import ./door { Door }
 import ./journey { Call, Journey }
-import ./train { Train }
+import ./landscape
+import ./train { Throttle, Train }
 import ./units
 
 const vehicle_columns = vehicle_length / camera.column
@@ -38,8 +39,10 @@ const wheel_turns = ["◐", "◓", "◑", "◒"]
 // A passenger who has been carried past keeps shouting until the platform is this far behind.
 const shouting_distance = 20 * units.step
 
-pub fn draw(edit frame: Frame, run: Journey) {
+pub fn draw(edit frame: Frame, run: Journey, throttle: Throttle) {
   view = Camera.following(run.train)
+  landscape.draw(edit frame, rail_row(frame), view)
+  draw_smoke(edit frame, view, throttle)
   draw_track(edit frame, view)
   for call in run.calls { draw_nameboard(edit frame, view, call) }
   draw_train(edit frame, view, run.train)
@@ -65,15 +68,30 @@ fn draw_train(edit frame: Frame, view: Camera, train: Train) {
   }
 }
 
-// Draws at a height above the rail, which has one row of foreground below it.
+// There's one row of foreground below the rail.
+fn rail_row(frame: Frame) -> Int { frame.rows - 2 }
+
+// Draws at a height above the rail.
 fn put(edit frame: Frame, column: Int, height: Int, text: Str, style: Style) {
-  frame.put(column, frame.rows - 2 - height, text, style)
+  frame.put(column, rail_row(frame) - height, text, style)
 }
 
 fn draw_track(edit frame: Frame, view: Camera) {
   for column in 0..frame.columns {
     is_sleeper = (column - view.column_of(0)).floor_mod(4) == 0
     put(edit frame, column, 0, if is_sleeper { "╤" } else { "═" }, Style { dim: true })
+  }
+}
+
+// The puffs hang in the air as the engine leaves them behind, and more throttle makes more.
+fn draw_smoke(edit frame: Frame, view: Camera, throttle: Throttle) {
+  chimney = camera.nose_column - 3
+  put(edit frame, chimney, roof_height + 1, if throttle is :shut { "°" } else { "o" }, Style {})
+  for behind in 1..8 * Int(throttle) {
+    if (chimney - behind - view.column_of(0)).floor_mod(4) != 0 { continue }
+
+    puff = if behind < 5 { "O" } else if behind < 14 { "()" } else { "(  )" }
+    put(edit frame, chimney - behind, roof_height + 2 + behind.isqrt() / 2, puff, Style {})
   }
 }
 

@@ -42,7 +42,7 @@ pub fn show(edit game: App) {
 
 fn draw_journey(game: App) {
   ui.canvas(height: :fixed(1), (edit frame) => signs.draw_heading(edit frame, game.run))
-  ui.canvas((edit frame) => scene.draw(edit frame, game.run))
+  ui.canvas((edit frame) => scene.draw(edit frame, game.run, game.controls.throttle))
   ui.canvas(height: :fixed(signs.approach_rows), (edit frame) => {
     signs.draw_approach(edit frame, game.run)
   })

@@ -149,6 +149,15 @@ test "the record comes up after the last station, and offers this line or the ne
   expect player.screen().contains("1/5")
 }
 
+test "the landscape slides by, and the engine smokes while it's working" {
+  var player = Player.new()
+  at_rest = player.screen()
+  expect at_rest.contains("┬┼┬") and not at_rest.contains("()")
+  player.press("dd")
+  player.wait(60)
+  expect player.screen().contains("()") and player.screen().lines()[2] != at_rest.lines()[2]
+}
+
 test "nothing happens until the briefing has been read" {
   var player = Player.new()
   player.app = App.new(1, :briefing)
