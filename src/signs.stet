@@ -52,7 +52,7 @@ fn draw_ruler(edit frame: Frame, alignment: Alignment) {
   platform_column = ruler_start + ruler_steps
   frame.put(1, 0, "Approach", muted)
   frame.put(ruler_start, 0, "·".repeat(ruler_steps), muted)
-  for steps in 10..=ruler_steps by 10 { frame.put(platform_column - steps, 0, "{steps}", muted) }
+  for steps in 10..ruler_steps by 10 { frame.put(platform_column - steps, 0, "{steps}", muted) }
   frame.put(platform_column, 0, "█", Style {})
 
   // A door that's further off than the ruler is long waits at its start.

@@ -15,9 +15,9 @@ const key_style = Style { color: :cyan }
 
 const briefing = """
   Each platform is one step wide. Stop each waiting
-  passenger's door beside it, and keep that car still until
-  they're off. There's no reverse, so take the doors in
-  order from the front.
+  passenger's door beside it, and keep that car still
+  until they're off. There's no reverse, so take the doors
+  in order from the front.
 
     → ←  or  D A    open and close the throttle
     ↓ ↑  or  S W    apply and ease the brake

@@ -169,6 +169,13 @@ test "nothing happens until the briefing has been read" {
   expect player.app.phase is :driving
 }
 
+test "each line of the briefing fits in its box" {
+  var player = Player.new()
+  player.app.phase = :briefing
+  screen = player.screen()
+  for line in briefing.lines() { expect screen.contains(line) }
+}
+
 test "a pause stops the train and the clock, and then they carry on" {
   var player = Player.new(), unpaused = Player.new()
   player.press("dd")
