@@ -44,7 +44,12 @@ pub spec fn is_safe_to_open(train: Train, car: Car, platform: Platform) -> Bool 
 }
 
 // Whether the doorway would be past the platform even with every coupling at full stretch.
-pub fn is_out_of_reach(train: Train, car: Car, platform: Platform) -> Bool {
+spec fn is_beyond_the_slack(train: Train, car: Car, platform: Platform) -> Bool {
+  furthest_back = train.fronts[engine] - car * (bunched_pitch + slack) - doorway_setback
+  furthest_back >= (platform.steps_along + 1) * step
+}
+
+fn is_out_of_reach(train: Train, car: Car, platform: Platform) -> Bool {
   train.fronts[engine] - car * (bunched_pitch + slack) - doorway_setback >= platform.end()
 }
 
@@ -52,7 +57,7 @@ pub fn is_out_of_reach(train: Train, car: Car, platform: Platform) -> Bool {
 pub proof fn out_of_reach_is_for_good(now: Train, later: Train, car: Car, platform: Platform) {
   require later.fronts[engine] >= now.fronts[engine]
 
-  claim if is_out_of_reach(now, car, platform) { not overlaps(later, car, platform) }
+  claim if is_beyond_the_slack(now, car, platform) { not overlaps(later, car, platform) }
 }
 
 pub type Door =
@@ -64,18 +69,23 @@ pub type Door =
 
 pub fn Door.has_passenger(self) -> Bool { self is :waiting | :open(_) }
 
+// What a tick may do to a door. No passenger appears, vanishes or is counted a second time.
+pub spec fn Door.may_become(self, next: Door, train: Train, car: Car, platform: Platform) -> Bool {
+  if self is :unwanted | :alighted | :missed { return next == self }
+
+  is_safe = is_safe_to_open(train, car, platform)
+  match next {
+    :unwanted => false
+    :waiting => not is_safe
+    :open(_) => is_safe
+    :alighted => is_safe and self is :open(_)
+    :missed => is_beyond_the_slack(train, car, platform)
+  }
+}
+
 // The door one tick later. If its car moves, it slams shut and the passenger has to start again.
 pub fn Door.next(self, train: Train, car: Car, platform: Platform) -> Door {
-  // A passenger's door is in use when it's safe, and only then.
-  claim if @has_passenger() {
-    (result is :open(_) | :alighted) == is_safe_to_open(train, car, platform)
-  }
-
-  claim if @has_passenger() and result is :alighted { self is :open(_) }
-  claim if @has_passenger() and result is :missed { is_out_of_reach(train, car, platform) }
-
-  // No passenger appears, vanishes or is counted a second time.
-  claim if @has_passenger() { result is not :unwanted } else { result == self }
+  claim @may_become(result, train, car, platform)
 
   if not @has_passenger() { return self }
   if is_out_of_reach(train, car, platform) { return :missed }

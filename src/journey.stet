@@ -47,8 +47,14 @@ spec fn Call.is_safe(self, train: Train) -> Bool {
   }
 }
 
+spec fn Call.follows(self, before: Call, train: Train) -> Bool {
+  @station == before.station and every car in 1..=car_count {
+    before.doors[car - 1].may_become(@doors[car - 1], train, car, @station.platform)
+  }
+}
+
 fn Call.work_doors(edit self, train: Train) {
-  claim @is_safe(train)
+  claim @is_safe(train) and @follows(old self, train)
 
   @doors = arrays.filled_by(index => @doors[index].next(train, index + 1, @station.platform))
 }
@@ -75,11 +81,16 @@ pub fn Journey.cup(self, car: Car) -> Cup { @cups[car - 1] }
 pub fn Journey.next_call(self) -> Size? { @calls.find_where(call => call.next_car() is not none) }
 
 pub fn Journey.tick(edit self, controls: Controls) {
-  // Every door takes one turn by `Door.next`, for the train as it now stands.
+  claim @train.brake.follows(old @train.brake, controls.handle)
+
+  // Every door changes only as it may, for the train as it now stands.
   claim @calls.size == (old @calls).size
-  claim every index, call in @calls {
+  claim every index, call in @calls { call.follows((old @calls)[index], @train) }
+
+  // Nobody is ever in the open doorway of a car that has just moved.
+  claim every call in @calls {
     every car: Car {
-      call.door(car) == (old @calls)[index].door(car).next(@train, car, call.station.platform)
+      if call.door(car) is :open(_) { @train.fronts[car] == (old @train.fronts)[car] }
     }
   }
 
@@ -91,13 +102,22 @@ pub fn Journey.tick(edit self, controls: Controls) {
   // Once the journey is over, nothing more goes on its record.
   edit call = @calls[next_call else return]
   call.ticks += 1
-  for index, edit cup in @cups {
-    car = index + 1
-    call.spilled += cup.shake(@train.speeds[car] - before.speeds[car])
-  }
+  call.spilled += shake_cups(edit @cups, before, @train)
 
   // The trolley comes round between stations.
-  if call.next_car() is none {
-    for edit cup in @cups { cup.top_up() }
+  if call.next_car() is none { top_up_cups(edit @cups) }
+}
+
+// Returns the spoons that are spilled as the train goes from `before` to `after` in one tick.
+fn shake_cups(edit cups: [Cup; car_count], before: Train, after: Train) -> Int {
+  var spilled = 0
+  for car in 1..=car_count {
+    spilled += cups[car - 1].shake(after.speeds[car] - before.speeds[car])
   }
+
+  spilled
+}
+
+fn top_up_cups(edit cups: [Cup; car_count]) {
+  for edit cup in cups { cup.top_up() }
 }
