@@ -1,5 +1,4 @@
 // One run down the line: the train, and how its call at each station is going.
-import arrays
 import ./consist { Car, car_count }
 import ./door { Door, is_safe_to_open }
 import ./route { Station }
@@ -17,10 +16,10 @@ pub type Call {
 }
 
 fn Call.new(take station: Station) -> Call {
-  doors: [Door; car_count] = arrays.filled_by(index => {
-    if station.cars.has(index + 1) { Door.waiting } else { Door.unwanted }
-  })
+  claim every index in 0..car_count { result.doors[index] is :waiting | :unwanted }
 
+  var doors = [Door.unwanted; car_count]
+  for car in station.cars { doors[car - 1] = :waiting }
   Call { station, doors }
 }
 
@@ -56,7 +55,7 @@ spec fn Call.follows(self, before: Call, train: Train) -> Bool {
 fn Call.work_doors(edit self, train: Train) {
   claim @is_safe(train) and @follows(old self, train)
 
-  @doors = arrays.filled_by(index => @doors[index].next(train, index + 1, @station.platform))
+  for index, edit door in @doors { door = door.next(train, index + 1, @station.platform) }
 }
 
 pub type Journey {

@@ -1,6 +1,5 @@
 // How the train moves. Each vehicle has its own position and speed, and feels its neighbors only
 // through the buffers and the couplings.
-import arrays
 import ./brake { Brake, Handle }
 import ./consist { Car, Vehicle, bunched_pitch, car_count, engine, slack, vehicle_count, weight }
 
@@ -48,11 +47,9 @@ pub type Train {
 
 // A train at rest, with its buffers just touching and the front of its engine at 0.
 pub fn Train.new() -> Train {
-  Train {
-    fronts: arrays.filled_by(vehicle => -vehicle * (bunched_pitch + buffer_travel)),
-    speeds: [0; vehicle_count],
-    brake: Brake.new(),
-  }
+  var fronts: PerVehicle = [0; vehicle_count]
+  for car in 1..vehicle_count { fronts[car] = -car * (bunched_pitch + buffer_travel) }
+  Train { fronts, speeds: [0; vehicle_count], brake: Brake.new() }
 }
 
 // How much of its slack the coupling ahead of this car has paid out.
@@ -79,7 +76,7 @@ pub fn Train.tick(edit self, controls: Controls) {
   @hold_together(edit speeds)
 
   @speeds = speeds
-  @fronts = arrays.filled_by(vehicle => @fronts[vehicle] + speeds[vehicle])
+  for vehicle in 0..vehicle_count { @fronts[vehicle] += speeds[vehicle] }
 }
 
 fn pull(edit speed: Int, throttle: Throttle) {

@@ -59,7 +59,8 @@ test "a car isn't slowed by its brake until the pressure reaches it" {
 }
 
 test "a bump keeps the train's momentum" (speeds: [i16; vehicle_count]) {
-  var after = arrays.map(speeds, speed => Int(speed))
+  var after: PerVehicle = [0; vehicle_count]
+  for vehicle, speed in speeds { after[vehicle] = speed }
   Train.new().bump(edit after)
   expect 2 * after[engine] + after.sum()
     == 2 * Int(speeds[engine]) + speeds.sum(speed => Int(speed))
