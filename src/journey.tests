@@ -45,6 +45,7 @@ test "lateness is counted against the next station only, and stops when it's don
 }
 
 test "a careful driver sets everyone down on time, and spills nothing" (seed: u32) {
+  set_time_limit(120s)
   journey = driven_well(route.generate(seed))
   expect journey.next_call() is none
   for call in journey.calls { expect call.missed_doors() == 0 and call.seconds_late() == 0 }

@@ -205,3 +205,25 @@ test "a screen of any size can be drawn" (columns: u8, rows: u8, phase: app.Phas
   player.app.phase = phase
   _ = player.screen()
 }
+
+test "no run of keys breaks the game, or opens a door away from a platform" (
+  moves: List<(u8, u8)>,
+) {
+  set_time_limit(120s)
+  keys = ["d", "d", "a", "s", "w", " ", "p", "r", "\r"]
+  var player = player_at(each(-9, -7), [1, 2, 3, 4])
+  for (key, ticks) in moves.first_items(20) {
+    player.press(keys[key % keys.size])
+    if player.app.phase is :driving {
+      for _ in 0..ticks % 64 { player.app.tick() }
+    }
+
+    screen = player.screen()
+    if player.app.phase is :driving and screen.contains("is open") {
+      lines = screen.lines()
+      floor = lines.find_where(line => line.contains("▀".repeat(10))) else panic("there's no train")
+      platform = column_of("██", lines[floor + 1])
+      expect lines[floor].char_list()[platform..platform + 2].any(char => char is ' ' | '☺')
+    }
+  }
+}
