@@ -14,3 +14,16 @@
 5. When a car has stopped, its door is drawn at the platform if and only if it is at the platform.
 6. Tea is spilled only by a jolt, and the record counts just what left the cups.
 7. A good driver can finish any journey on time, with no door missed and no tea spilled.
+
+## Other rules
+- There are 20 ticks in a second. The brake takes 30 to come fully on, and as many to come off.
+- A coupling has one step of slack, and the buffers' springs act over the inner half of it.
+- The engine never rolls backward, though the cars may.
+- A passenger needs their door open for 24 ticks. If their car moves, it shuts and they start again.
+- A door is missed once it would be past the platform even with every coupling at full stretch.
+- Each station has its own allowance of time, from finishing with the one before until its last
+  passenger is off or missed. Neither lateness nor time in hand carries over. Part seconds are dropped.
+- Each car has a cup of 8 spoons of tea, which is topped up after each station.
+- A second late is 1 demerit, a spoon of tea 1, and a missed door 30.
+- After the record, Enter starts the line with the next number. Nothing is saved.
+- A smaller terminal cuts the picture off, from the sky down and from the right.
