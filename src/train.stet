@@ -44,6 +44,7 @@ pub type Train {
   claim every car in 1..=car_count {
     bunched_pitch <= @fronts[car - 1] - @fronts[car] <= bunched_pitch + slack
   }
+  claim @speeds[engine] >= 0
 
 // A train at rest, with its buffers just touching and the front of its engine at 0.
 pub fn Train.new() -> Train {
@@ -57,6 +58,30 @@ pub fn Train.stretch(self, car: Car) -> Int { @fronts[car - 1] - @fronts[car] - 
 
 pub fn Train.is_still(self, vehicle: Vehicle) -> Bool { @speeds[vehicle] == 0 }
 
+// A vehicle's speed after a tick of friction, to which only its own brake contributes.
+spec fn slowed(speeds: PerVehicle, brakes: Brake, vehicle: Vehicle) -> Int {
+  speed = speeds[vehicle]
+  loss = rolling_drag + brakes.pressure(vehicle) * consist.brake_grip(vehicle)
+  if speed > 0 { max(speed - loss, 0) } else { min(speed + loss, 0) }
+}
+
+spec fn Train.are_buffers_clear(self) -> Bool {
+  every car in 1..=car_count { @stretch(car) >= buffer_travel }
+}
+
+// A tick at these speeds takes no coupling past either end.
+spec fn Train.has_room_for(self, speeds: PerVehicle) -> Bool {
+  every car in 1..=car_count { 0 <= @stretch(car) + speeds[car - 1] - speeds[car] <= slack }
+}
+
+// No buffer is pressed in, and a tick under these brakes takes no coupling past either end.
+spec fn Train.runs_freely(self, brakes: Brake) -> Bool {
+  @are_buffers_clear() and every car in 1..=car_count {
+    parting = slowed(@speeds, brakes, car - 1) - slowed(@speeds, brakes, car)
+    0 <= @stretch(car) + parting <= slack
+  }
+}
+
 pub fn Train.tick(edit self, controls: Controls) {
   // A vehicle counts as still exactly when it hasn't moved.
   claim every vehicle: Vehicle {
@@ -66,13 +91,24 @@ pub fn Train.tick(edit self, controls: Controls) {
   claim @fronts[engine] >= (old @fronts)[engine]
   claim @brake.follows(old @brake, controls.handle)
 
+  // When nothing else acts on the vehicles, each is slowed by just the pressure that it now has.
+  claim if controls.throttle is :shut and (old self).runs_freely(@brake) {
+    every vehicle: Vehicle { @speeds[vehicle] == slowed(old @speeds, @brake, vehicle) }
+  }
+
   @brake.tick(controls.handle)
 
   var speeds = @speeds
   pull(edit speeds[engine], controls.throttle)
   @push_buffers(edit speeds)
   @slow_down(edit speeds)
-  for _ in 0..bump_rounds { @bump(edit speeds) }
+  spec unbumped = speeds
+  for _ in 0..bump_rounds {
+    invariant if @has_room_for(unbumped) { speeds == unbumped }
+
+    @bump(edit speeds)
+  }
+
   @hold_together(edit speeds)
 
   @speeds = speeds
@@ -84,6 +120,8 @@ fn pull(edit speed: Int, throttle: Throttle) {
 }
 
 fn Train.push_buffers(self, edit speeds: PerVehicle) {
+  claim if @are_buffers_clear() { speeds == old speeds }
+
   for car in 1..=car_count {
     force = max(buffer_travel - @stretch(car), 0) / buffer_softness
     speeds[car - 1] += force / weight(car - 1)
@@ -93,6 +131,8 @@ fn Train.push_buffers(self, edit speeds: PerVehicle) {
 
 // Friction can stop a vehicle, but never turns it round.
 fn Train.slow_down(self, edit speeds: PerVehicle) {
+  claim every vehicle: Vehicle { speeds[vehicle] == slowed(old speeds, @brake, vehicle) }
+
   for vehicle in 0..vehicle_count {
     friction = rolling_drag + @brake.pressure(vehicle) * consist.brake_grip(vehicle)
     speeds[vehicle] -= speeds[vehicle].clamp(-friction, friction)
@@ -101,6 +141,8 @@ fn Train.slow_down(self, edit speeds: PerVehicle) {
 
 // Bounces each pair of vehicles that is about to reach either end of its coupling.
 fn Train.bump(self, edit speeds: PerVehicle) {
+  claim if @has_room_for(old speeds) { speeds == old speeds }
+
   for car in 1..=car_count {
     parting = speeds[car - 1] - speeds[car]
     if 0 <= @stretch(car) + parting <= slack { continue }
@@ -115,7 +157,7 @@ fn Train.bump(self, edit speeds: PerVehicle) {
 // dragged backward, and each car goes only as far as its coupling lets it.
 fn Train.hold_together(self, edit speeds: PerVehicle) {
   claim speeds[engine] >= 0
-  claim every car in 1..=car_count { 0 <= @stretch(car) + speeds[car - 1] - speeds[car] <= slack }
+  claim @has_room_for(speeds)
 
   speeds[engine] = max(speeds[engine], 0)
   for car in 1..vehicle_count {

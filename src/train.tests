@@ -58,6 +58,40 @@ test "a car isn't slowed by its brake until the pressure reaches it" {
   }
 }
 
+// Returns the speed that each vehicle loses in each tick. The train is spread out afresh each time,
+// so that no vehicle feels its neighbors.
+fn speeds_lost(handles: [Handle]) -> List<List<Int>> {
+  speed = 5000
+  var train = Train.new(), fronts = train.fronts, lost = List<List<Int>>()
+  for car in 1..=car_count { fronts[car] -= car * slack / 4 }
+  for handle in handles {
+    train = Train { fronts, speeds: [speed; vehicle_count], brake: train.brake }
+    train.tick(Controls { handle })
+    lost.push(train.speeds.map(after => speed - after))
+  }
+
+  lost
+}
+
+test "every move of the handle, on or off, is felt by each car 6 ticks after the one ahead" {
+  (from, to) = (each(Handle.all), each(Handle.all))
+  settled = 60
+  lost = speeds_lost(List.filled(settled, from) + List.filled(60, to))
+  for vehicle in 0..vehicle_count {
+    first_felt = lost[settled..].find_where(now => now[vehicle] != lost[settled - 1][vehicle])
+    expect first_felt == if from == to { none } else { vehicle * 6 }
+  }
+}
+
+test "each car is slowed as the one ahead was, however the handle is worked" (
+  moves: List<(Handle, u8)>,
+) {
+  lost = speeds_lost(moves.flat_map(((handle, ticks)) => List.filled(ticks % 40, handle)))
+  for tick in 6..lost.size {
+    for car in 2..=car_count { expect lost[tick][car] == lost[tick - 6][car - 1] }
+  }
+}
+
 test "a bump keeps the train's momentum" (speeds: [i16; vehicle_count]) {
   var after: PerVehicle = [0; vehicle_count]
   for vehicle, speed in speeds { after[vehicle] = speed }
