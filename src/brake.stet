@@ -17,6 +17,11 @@ pub table Handle | label: Str | pressure: Pressure | harder: Handle | softer: Ha
   full           | "Full"     | full_pressure      | :full          | :firm
 }
 
+// Each notch asks for more pressure than the one before, and the handle skips none of them.
+claim every handle: Handle {
+  handle is :full or (handle.harder.pressure > handle.pressure and handle.harder.softer == handle)
+}
+
 pub type Brake {
   // pipe[n] is the pressure that the engine had n ticks ago.
   pipe: [Pressure; pipe_size] = [0; pipe_size],
@@ -28,7 +33,11 @@ pub type Brake {
 // The brake was off before the first tick.
 spec fn ticks_ago(history: [Pressure], age: Int) -> Int { history.get(age) else 0 }
 
-pub fn Brake.new() -> Brake { Brake {} }
+pub fn Brake.new() -> Brake {
+  claim result.history.is_empty()
+
+  Brake {}
+}
 
 pub fn Brake.pressure(self, vehicle: Vehicle) -> Pressure {
   // Each car has the pressure that the engine had, later by `ticks_apart` for each place back.

@@ -28,3 +28,17 @@ test "each car repeats the one ahead, however the handle is worked" (moves: List
     }
   }
 }
+
+test "the notches give none, a third, two thirds and all of the pressure, from any other" {
+  (handle, pressure) =
+    each((Handle.off, 0), (Handle.light, 10), (Handle.firm, 20), (Handle.full, 30))
+  seen = pressures(List.filled(60, each(Handle.all)) + List.filled(60, handle))
+  expect seen[119].all(settled => settled == pressure)
+}
+
+test "the brake takes as long to come off, and the last car is the last to be freed" {
+  seen = pressures(List.filled(54, Handle.full) + List.filled(54, Handle.off))
+  expect seen[54] == [29, 30, 30, 30, 30]
+  expect seen[54 + 29] == [0, 6, 12, 18, 24]
+  expect seen[54 + 53] == [0, 0, 0, 0, 0]
+}

@@ -52,6 +52,18 @@ test "a careful driver sets everyone down on time, and spills nothing" (seed: u3
   expect journey.calls.all(call => call.spilled == 0)
 }
 
+test "Space from a crawl, as early as the README advises, lets the passenger off" {
+  (car, early) = each((1, units.step / 2), (4, 2 * units.step))
+  station = halt(20, [car])
+  var journey = Journey.new([station])
+  while door.alignment(journey.train, car, station.platform) is :short(gap) and gap > early {
+    journey.tick(Controls { throttle: :crawl })
+  }
+
+  journey.run(Controls { handle: :full }, 200)
+  expect journey.calls[0].door(car) is :alighted
+}
+
 fn Journey.tea_left(self) -> Int { @cups.sum(cup => cup.spoons) }
 
 test "snatching the slack spills tea, and so does braking hard, but not the light brake" {

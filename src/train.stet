@@ -12,6 +12,15 @@ pub table Throttle | label: Str | pull: Int | top_speed: Int | wider: Throttle
   full  | "Full"  | 240 | 9000 | :full  | :half
 }
 
+// Each notch pulls harder and goes faster than the one before, and the lever skips none of them.
+claim every throttle: Throttle {
+  next = throttle.wider
+  throttle is :full
+    or (next.pull > throttle.pull
+      and next.top_speed > throttle.top_speed
+      and next.narrower == throttle)
+}
+
 pub data Controls { throttle: Throttle = :shut, handle: Handle = :off }
 
 // Shuts the throttle and puts the brake full on, or releases the brake if that's done already.

@@ -1,3 +1,5 @@
+import ./units
+
 fn Train.run(edit self, controls: Controls, ticks: Int) {
   for _ in 0..ticks { @tick(controls) }
 }
@@ -45,6 +47,19 @@ test "the cars bunch up under the brake, and rebound after the engine halts" {
   train.run(Controls { handle: :full }, 100)
   expect train.fronts[engine] == halted.fronts[engine]
   expect train.fronts[car_count] < halted.fronts[car_count] - slack / 2
+}
+
+// How far a vehicle goes, once the throttle is shut and the handle is moved, until all is still.
+fn stopping_distance(take train: Train, handle: Handle, vehicle: Vehicle) -> Int {
+  start = train.fronts[vehicle]
+  train.run(Controls { handle }, 3000)
+  expect train.speeds == [0; vehicle_count]
+  train.fronts[vehicle] - start
+}
+
+test "each notch stops the train sooner, and Light takes the briefing's 35 steps or so" {
+  steps = Handle.all.map(handle => stopping_distance(cruising(:full), handle, engine) / units.step)
+  expect steps == [403, 33, 20, 16]
 }
 
 test "a car isn't slowed by its brake until the pressure reaches it" {
