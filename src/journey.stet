@@ -58,11 +58,9 @@ fn Call.work_doors(edit self, train: Train) {
   for index, edit door in @doors { door = door.next(train, index + 1, @station.platform) }
 }
 
-pub type Journey {
-  pub readonly train: Train,
-  pub readonly calls: List<Call>,
-  cups: [Cup; car_count],
-}
+type Cups = [Cup; car_count]
+
+pub type Journey { pub readonly train: Train, pub readonly calls: List<Call>, cups: Cups }
   // A door is open only while its own car is still and its doorway overlaps the platform.
   claim every call in @calls { call.is_safe(@train) }
 
@@ -79,6 +77,15 @@ pub fn Journey.cup(self, car: Car) -> Cup { @cups[car - 1] }
 // The position of the first call that still has a passenger, or none if the journey is over.
 pub fn Journey.next_call(self) -> Size? { @calls.find_where(call => call.next_car() is not none) }
 
+// The spoons that a car's cup spills as the train goes from `before` to `after` in one tick.
+spec fn spill(cups: Cups, car: Car, before: Train, after: Train) -> Int {
+  cups[car - 1].loss_at(after.speeds[car] - before.speeds[car])
+}
+
+spec fn total_spill(cups: Cups, before: Train, after: Train) -> Int {
+  range_list(1, car_count + 1).sum(car => spill(cups, car, before, after))
+}
+
 pub fn Journey.tick(edit self, controls: Controls) {
   claim @train.brake.follows(old @train.brake, controls.handle)
 
@@ -91,6 +98,34 @@ pub fn Journey.tick(edit self, controls: Controls) {
     every car: Car {
       if call.door(car) is :open(_) { @train.fronts[car] == (old @train.fronts)[car] }
     }
+  }
+
+  // Each cup loses what its own car's jolt spills, and is filled only as a call ends.
+  spec current = (old self).next_call()
+  claim every car: Car {
+    had = (old self).cup(car).spoons
+    @cup(car).spoons == match current {
+      none => had
+      some(index) if @calls[index].next_car() is none => tea.cupful
+      some(_) => had - spill(old @cups, car, old @train, @train)
+    }
+  }
+
+  // The tick and all that it spills go on the current call's record, and on no other.
+  claim every index, call in @calls {
+    was = (old @calls)[index]
+    if current == index {
+      call.ticks == was.ticks + 1
+        and call.spilled == was.spilled + total_spill(old @cups, old @train, @train)
+    } else {
+      call.ticks == was.ticks and call.spilled == was.spilled
+    }
+  }
+
+  // No tea is lost in a car that rides smoothly, whatever happens to the others.
+  claim every car: Car {
+    jolt = @train.speeds[car] - (old @train.speeds)[car]
+    if -tea.safe_jolt <= jolt <= tea.safe_jolt { @cup(car).spoons >= (old self).cup(car).spoons }
   }
 
   next_call = @next_call()
@@ -108,7 +143,12 @@ pub fn Journey.tick(edit self, controls: Controls) {
 }
 
 // Returns the spoons that are spilled as the train goes from `before` to `after` in one tick.
-fn shake_cups(edit cups: [Cup; car_count], before: Train, after: Train) -> Int {
+fn shake_cups(edit cups: Cups, before: Train, after: Train) -> Int {
+  claim result == total_spill(old cups, before, after)
+  claim every car: Car {
+    cups[car - 1].spoons == (old cups)[car - 1].spoons - spill(old cups, car, before, after)
+  }
+
   var spilled = 0
   for car in 1..=car_count {
     spilled += cups[car - 1].shake(after.speeds[car] - before.speeds[car])
@@ -117,6 +157,6 @@ fn shake_cups(edit cups: [Cup; car_count], before: Train, after: Train) -> Int {
   spilled
 }
 
-fn top_up_cups(edit cups: [Cup; car_count]) {
+fn top_up_cups(edit cups: Cups) {
   for edit cup in cups { cup.top_up() }
 }

@@ -88,6 +88,25 @@ test "the record counts just what left the cups" (moves: List<(Controls, u8)>) {
   }
 }
 
+test "tea spills in just the cars that are jolted" (moves: List<(Controls, u8)>) {
+  // The first move snatches the slack, so that every run spills something.
+  snatch = (Controls { throttle: :full }, u8(100))
+  var journey = Journey.new([halt(1_000_000, [1])])
+  for (controls, ticks) in [snatch] + moves {
+    for _ in 0..ticks {
+      before = journey
+      journey.tick(controls)
+      for car in 1..=car_count {
+        is_jolted = (journey.train.speeds[car] - before.train.speeds[car]).abs() > 2200
+        had = before.cup(car).spoons
+        expect (journey.cup(car).spoons < had) == (is_jolted and had > 0)
+      }
+    }
+  }
+
+  expect journey.tea_left() < 32
+}
+
 test "the cups are topped up after each station, and a finished record stays as it is" {
   var journey = Journey.new([halt(20, [1])])
   while journey.next_call() is not none { journey.tick(Controls { throttle: :full }) }

@@ -15,6 +15,12 @@ pub type Cup { pub readonly spoons: Spoons = cupful, splash_ticks_left: Int = 0 
 
 pub fn Cup.new() -> Cup { Cup {} }
 
+// What a jolt takes from this cup: a spoon for each `jolt_per_spoon` over the limit, or part of it.
+pub spec fn Cup.loss_at(self, jolt: Int) -> Int {
+  excess = max(jolt, -jolt) - safe_jolt
+  if excess <= 0 { 0 } else { min(1 + (excess - 1) / jolt_per_spoon, @spoons) }
+}
+
 // Whether it has spilled in the last second.
 pub fn Cup.is_splashing(self) -> Bool { @splash_ticks_left > 0 }
 
@@ -22,6 +28,7 @@ pub fn Cup.top_up(edit self) { @spoons = cupful }
 
 // Takes one tick's jolt, in either direction, and returns what's spilled.
 pub fn Cup.shake(edit self, jolt: Int) -> Spoons {
+  claim result == (old self).loss_at(jolt)
   claim @spoons + result == old @spoons
   claim (result > 0) == (jolt.abs() > safe_jolt and old @spoons > 0)
 

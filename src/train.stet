@@ -97,6 +97,11 @@ pub fn Train.tick(edit self, controls: Controls) {
     @is_still(vehicle) == (@fronts[vehicle] == (old @fronts)[vehicle])
   }
 
+  // Speeds are real movements, so a jolt that's worked out from them is real too.
+  claim every vehicle: Vehicle {
+    @fronts[vehicle] == (old @fronts)[vehicle] + @speeds[vehicle]
+  }
+
   claim @fronts[engine] >= (old @fronts)[engine]
   claim @brake.follows(old @brake, controls.handle)
 
