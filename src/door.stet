@@ -74,11 +74,12 @@ pub spec fn Door.may_become(self, next: Door, train: Train, car: Car, platform: 
   if self is :unwanted | :alighted | :missed { return next == self }
 
   is_safe = is_safe_to_open(train, car, platform)
+  ticks_open = if self is :open(ticks) { ticks } else { 0 }
   match next {
     :unwanted => false
-    :waiting => not is_safe
-    :open(_) => is_safe
-    :alighted => is_safe and self is :open(_)
+    :waiting => not is_safe and not is_beyond_the_slack(train, car, platform)
+    :open(ticks) => is_safe and ticks == ticks_open + 1 and ticks <= ticks_to_alight
+    :alighted => is_safe and self is :open(_) and ticks_open >= ticks_to_alight
     :missed => is_beyond_the_slack(train, car, platform)
   }
 }

@@ -42,3 +42,10 @@ test "an overshoot isn't a miss while the slack could still bring the door back"
 test "a door that nobody wants stays shut" {
   expect Door.unwanted.next(Train.new(), 1, at_first_door) is :unwanted
 }
+
+test "a passenger whose door slams has to start again" {
+  var moving = Train.new()
+  while moving.is_still(1) { moving.tick(Controls { throttle: :full }) }
+  slammed = Door.open(each(1, 23, 24)).next(moving, 1, at_first_door)
+  expect slammed is :waiting and slammed.next(Train.new(), 1, at_first_door) == :open(1)
+}

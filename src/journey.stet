@@ -1,5 +1,5 @@
 // One run down the line: the train, and how its call at each station is going.
-import ./consist { Car, car_count }
+import ./consist { Car, car_count, vehicle_count }
 import ./door { Door, is_safe_to_open }
 import ./route { Station }
 import ./tea { Cup }
@@ -14,6 +14,8 @@ pub type Call {
   // The spoons of tea that were spilled in that time.
   pub readonly spilled: Int = 0,
 }
+  // There's a passenger for each car that the station lists, and for no other.
+  claim every car in 1..=car_count { (@doors[car - 1] is not :unwanted) == @station.cars.has(car) }
 
 fn Call.new(take station: Station) -> Call {
   claim every index in 0..car_count { result.doors[index] is :waiting | :unwanted }
@@ -27,6 +29,11 @@ pub fn Call.door(self, car: Car) -> Door { @doors[car - 1] }
 
 // The foremost car that still has a passenger for this station.
 pub fn Call.next_car(self) -> Car? {
+  claim if result is some(car) { @door(car) is :waiting | :open(_) }
+  claim every car in 1..(result else vehicle_count) {
+    @door(car) is :unwanted | :alighted | :missed
+  }
+
   index = try @doors.find_where(door => door.has_passenger())
   index + 1
 }
@@ -34,6 +41,13 @@ pub fn Call.next_car(self) -> Car? {
 pub fn Call.alighted(self) -> Int { @doors.count(door => door is :alighted) }
 
 pub fn Call.missed_doors(self) -> Int { @doors.count(door => door is :missed) }
+
+pub proof fn a_finished_call_counts_everyone_once(call: Call) {
+  require call.next_car() is none
+
+  claim call.alighted() + call.missed_doors()
+    == range_list(1, car_count + 1).count(car => call.station.cars.has(car))
+}
 
 // Whole seconds until the call is late, which are negative once it is.
 pub fn Call.seconds_in_hand(self) -> Int { @station.seconds_allowed - @ticks / ticks_per_second }
@@ -65,6 +79,17 @@ pub type Journey { pub readonly train: Train, pub readonly calls: List<Call>, cu
   claim every call in @calls { call.is_safe(@train) }
 
 pub fn Journey.new(stations: [Station]) -> Journey {
+  // Everyone is aboard, the cups are full and the record is clean.
+  claim result.calls.size == stations.size
+  claim every index, call in result.calls {
+    call.station == stations[index]
+      and call.ticks == 0
+      and call.spilled == 0
+      and every car: Car { call.door(car) is :waiting | :unwanted }
+  }
+
+  claim every car: Car { result.cup(car).spoons == tea.cupful }
+
   Journey {
     train: Train.new(),
     calls: stations.map(station => Call.new(station)),
@@ -75,7 +100,12 @@ pub fn Journey.new(stations: [Station]) -> Journey {
 pub fn Journey.cup(self, car: Car) -> Cup { @cups[car - 1] }
 
 // The position of the first call that still has a passenger, or none if the journey is over.
-pub fn Journey.next_call(self) -> Size? { @calls.find_where(call => call.next_car() is not none) }
+pub fn Journey.next_call(self) -> Size? {
+  claim if result is some(index) { index < @calls.size and @calls[index].next_car() is not none }
+  claim every index in 0..(result else @calls.size) { @calls[index].next_car() is none }
+
+  @calls.find_where(call => call.next_car() is not none)
+}
 
 // The spoons that a car's cup spills as the train goes from `before` to `after` in one tick.
 spec fn spill(cups: Cups, car: Car, before: Train, after: Train) -> Int {
