@@ -16,6 +16,7 @@ pub type Call {
 }
   // There's a passenger for each car that the station lists, and for no other.
   claim every car in 1..=car_count { (@doors[car - 1] is not :unwanted) == @station.cars.has(car) }
+  claim @ticks >= 0 and @spilled >= 0
 
 fn Call.new(take station: Station) -> Call {
   claim every index in 0..car_count { result.doors[index] is :waiting | :unwanted }
@@ -53,6 +54,13 @@ pub proof fn a_finished_call_counts_everyone_once(call: Call) {
 pub fn Call.seconds_in_hand(self) -> Int { @station.seconds_allowed - @ticks / ticks_per_second }
 
 pub fn Call.seconds_late(self) -> Int { max(-@seconds_in_hand(), 0) }
+
+// It's less than a whole second late, with no tea spilled and no door missed.
+pub spec fn Call.is_faultless(self) -> Bool {
+  @ticks < (@station.seconds_allowed + 1) * ticks_per_second
+    and @spilled == 0
+    and not @doors.has(:missed)
+}
 
 spec fn Call.is_safe(self, train: Train) -> Bool {
   every car in 1..=car_count {

@@ -3,7 +3,16 @@ import ./journey { Call }
 
 pub data Marks { seconds_late: Int, missed_doors: Int, spoons_spilled: Int }
 
+spec fn is_faultless(calls: [Call]) -> Bool {
+  every call in calls { call.is_faultless() }
+}
+
 fn totals(calls: [Call]) -> Marks {
+  claim result.spoons_spilled == calls.sum(call => call.spilled)
+  claim result.seconds_late >= 0 and result.missed_doors >= 0 and result.spoons_spilled >= 0
+  claim (result == Marks { seconds_late: 0, missed_doors: 0, spoons_spilled: 0 })
+    == is_faultless(calls)
+
   Marks {
     seconds_late: calls.sum(call => call.seconds_late()),
     missed_doors: calls.sum(call => call.missed_doors()),
@@ -32,6 +41,9 @@ fn Marks.as_row(self, name: Str) -> Text {
 }
 
 pub fn lines(calls: [Call]) -> List<Text> {
+  // The verdict is "Flawless" just when nothing was late, spilled or missed.
+  claim result[result.size - 1].starts_with("Flawless") == is_faultless(calls)
+
   heading = row("Station", "Lateness", "Missed doors", "Spilled tea")
   rule = "─".repeat(heading.size)
   total = totals(calls)

@@ -34,5 +34,11 @@ test "the record has a row for each station, and adds them up" {
 test verdict {
   0   => "Flawless. The stationmaster has had to sit down."
   1   => "A credit to the branch line."
+  20  => "A credit to the branch line."
+  21  => "Respectable, though there has been some tutting."
+  60  => "Respectable, though there has been some tutting."
+  61  => "Letters will be written to the parish newsletter."
+  150 => "Letters will be written to the parish newsletter."
+  151 => "The passengers are asking about the bus."
   270 => "The passengers are asking about the bus."
 }
