@@ -44,3 +44,8 @@ pub proof fn stopped_doors_are_shown_truly(train: Train, car: Car, platform: Pla
         - Camera.following(train).platform_column(platform)
     ).abs() < 2)
 }
+
+// However the train is stretched, no door is off the side of the picture.
+pub proof fn every_door_is_in_view(train: Train, car: Car) {
+  claim 0 <= Camera.following(train).doorway_column(train, car) < nose_column
+}

@@ -1,10 +1,6 @@
 import ./brake
-import ./door { Platform }
 import ./driver
-
-fn halt(steps_along: Int, cars: List<Car>) -> Station {
-  Station { name: "Halt", platform: Platform { steps_along }, cars, seconds_allowed: 10 }
-}
+import ./fixtures { halt }
 
 fn Journey.run(edit self, controls: Controls, ticks: Int) {
   for _ in 0..ticks { @tick(controls) }

@@ -1,0 +1,118 @@
+// These tests read the picture as a player does, and don't ask the camera where anything is.
+import ./fixtures { halt }
+import ./train { Controls }
+
+type Picture { rows: List<List<Char>> }
+
+fn Picture.of(run: Journey) -> Picture {
+  var frame = Frame.new((80, 14))
+  draw(edit frame, run, :shut)
+  Picture { rows: frame.text().lines().map(line => line.pad_end(80).char_list()) }
+}
+
+fn Picture.row(self, height: Int) -> [Char] { @rows[12 - height] }
+
+fn Picture.columns_of(self, char: Char, height: Int) -> List<Int> {
+  List.filled_by(80, column => Int(column)).filter(column => @row(height)[column] == char)
+}
+
+// A car is found by the corner of its roof.
+fn Picture.rear_of(self, car: Car) -> Int { @columns_of('▗', roof_height)[car_count - car] }
+
+// Its doorway is the gap in its floor, whether the door is open or shut.
+fn Picture.doorway(self, car: Car) -> List<Int> {
+  rear = @rear_of(car)
+  List.filled_by(10, offset => rear + offset).filter(column => @row(floor_height)[column] != '▀')
+}
+
+fn Picture.platform(self) -> List<Int> { @columns_of('█', wheel_height) }
+
+// What's in a doorway's columns, from above the roof down to the floor.
+fn Picture.door(self, car: Car) -> List<Text> {
+  columns = @doorway(car)
+  [6, 5, 4, 3, 2].map(height => columns.map(column => "{@row(height)[column]}").join(""))
+}
+
+// Checks the picture of a journey that has one station.
+fn check_doors(run: Journey) {
+  picture = Picture.of(run)
+  call = run.calls[0]
+  var arrows = List<Int>()
+  for car in 1..=car_count {
+    doorway = picture.doorway(car)
+    expect doorway == [picture.rear_of(car) + 4, picture.rear_of(car) + 5]
+
+    drawn = picture.door(car)
+    match call.door(car) {
+      :waiting => {
+        expect drawn == ["▼▼", "▄▄", "☺ ", "▓▓", "▓▓"]
+        arrows.extend(doorway)
+      }
+      :open(_) => expect drawn[2..].sorted() == ["  ", "  ", "☺ "]
+      :unwanted | :alighted | :missed => expect drawn[3..] == ["▒▒", "▒▒"]
+    }
+
+    if run.train.is_still(car) {
+      expect picture.platform().any(column => doorway.has(column))
+        == (door.alignment(run.train, car, call.station.platform) is :beside)
+    }
+  }
+
+  expect picture.columns_of('▼', speech_height) == arrows.sorted()
+}
+
+test "each car's door is drawn truly, from just short of the platform to just past it" {
+  car = Car(each(1, 2, 3, 4))
+  passengers: List<Car> = if each(true, false) { [car] } else { [] }
+  var approaching = Journey.new([halt(2 - 6 * car, passengers)]), gaps = Set<Int>()
+  for _ in 0..70 {
+    for _ in 0..3 { approaching.tick(Controls { throttle: :crawl }) }
+    var run = copy approaching
+    for _ in 0..60 { run.tick(Controls { handle: :full }) }
+    while not run.train.is_still(car) { run.tick(Controls { handle: :full }) }
+    check_doors(run)
+
+    picture = Picture.of(run)
+    if picture.platform().first() is some(edge) { gaps.add(picture.doorway(car)[0] - edge) }
+  }
+
+  expect [-2, -1, 0, 1, 2].all(gap => gaps.has(gap))
+}
+
+test "the doors are drawn truly however the train is driven" (moves: List<(Controls, u8)>) {
+  var run = Journey.new([halt(-9, [1, 2, 4])])
+  for (controls, ticks) in moves {
+    for _ in 0..ticks % 64 { run.tick(controls) }
+    check_doors(run)
+  }
+}
+
+test "a passenger goes down the steps of their own doorway, and then stands by the platform" {
+  car = Car(each(1, 2, 3, 4))
+  var run = Journey.new([halt(-3 - 6 * car, [car])])
+  for tick in 0..24 {
+    run.tick(Controls {})
+    check_doors(run)
+    expect Picture.of(run).door(car).find("☺ ") == 2 + tick / 8
+    expect Picture.of(run).columns_of('☺', -1).is_empty()
+  }
+
+  run.tick(Controls {})
+  check_doors(run)
+  picture = Picture.of(run)
+  expect picture.columns_of('☺', -1) == [picture.platform()[0] + 3]
+}
+
+test "the platform is two columns wide all the way down, under its nameboard's post" {
+  picture = Picture.of(Journey.new([halt(2, [1])]))
+  for height in -1..=1 { expect picture.columns_of('█', height) == [72, 73] }
+  for height in 2..8 { expect picture.row(height)[72..74] == ['▕', '▏'] }
+  expect picture.row(8)[70..76] == " Halt ".char_list()
+}
+
+test "only the next station's passengers are pointed out" {
+  var run = Journey.new([halt(-9, [1]), halt(70, [3]), halt(140, [4])])
+  expect Picture.of(run).columns_of('▼', speech_height) == Picture.of(run).doorway(1)
+  for _ in 0..25 { run.tick(Controls {}) }
+  expect Picture.of(run).columns_of('▼', speech_height) == Picture.of(run).doorway(3)
+}
