@@ -21,6 +21,8 @@
 - The engine never rolls backward, though the cars may.
 - A passenger needs their door open for 24 ticks. If their car moves, it shuts and they start again.
 - A door is missed once it would be past the platform even with every coupling at full stretch.
+- A passenger who's carried past shouts until the platform is 20 steps behind. Till then, the shout
+  takes the place of the arrows over that door.
 - Each station has its own allowance of time, from finishing with the one before until its last
   passenger is off or missed. Neither lateness nor time in hand carries over. Part seconds are dropped.
 - Each car has a cup of 8 spoons of tea, which is topped up after each station.

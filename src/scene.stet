@@ -46,16 +46,17 @@ pub fn draw(edit frame: Frame, run: Journey, throttle: Throttle) {
   draw_track(edit frame, view)
   for call in run.calls { draw_nameboard(edit frame, view, call) }
   draw_train(edit frame, view, run.train)
-  for call in run.calls {
-    draw_platform(edit frame, view, call)
-    for car in 1..=car_count {
-      draw_missed_passenger(edit frame, view, run.train, call, car)
-    }
-  }
-
+  for call in run.calls { draw_platform(edit frame, view, call) }
   if run.next_call() is some(index) {
     for car in 1..=car_count {
       draw_door(edit frame, view.doorway_column(run.train, car), run.calls[index].door(car))
+    }
+  }
+
+  // These come last, or the arrows of the same car's next passenger would cut the shout in two.
+  for call in run.calls {
+    for car in 1..=car_count {
+      draw_missed_passenger(edit frame, view, run.train, call, car)
     }
   }
 }

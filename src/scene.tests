@@ -116,3 +116,23 @@ test "only the next station's passengers are pointed out" {
   for _ in 0..25 { run.tick(Controls {}) }
   expect Picture.of(run).columns_of('▼', speech_height) == Picture.of(run).doorway(3)
 }
+
+test "a passenger who's carried past shouts for 20 steps, even if another waits at that door" {
+  (car, next_car) = (Car(each(1, 4)), Car(each(1, 4)))
+  station = halt(10, [car])
+  var run = Journey.new([station, halt(80, [next_car])])
+  for _ in 0..100 {
+    for _ in 0..4 { run.tick(Controls { throttle: :half }) }
+    picture = Picture.of(run)
+    column = picture.doorway(car)[0]
+    is_shouting = run.calls[0].door(car) is :missed
+      and door.alignment(run.train, car, station.platform) is :past(distance)
+      and distance <= 20 * units.step
+
+    expect (picture.row(speech_height)[column - 3..column + 5] == "My stop!".char_list())
+      == is_shouting
+    expect (picture.row(window_height)[column] == '☹') == is_shouting
+  }
+
+  expect door.alignment(run.train, car, station.platform) is :past(far) and far > 20 * units.step
+}
