@@ -172,7 +172,7 @@ pub fn Journey.tick(edit self, controls: Controls) {
   for edit call in @calls { call.work_doors(@train) }
 
   // Once the journey is over, nothing more goes on its record.
-  edit call = @calls[next_call else return]
+  edit call = @calls[next_call else return settle_cups(edit @cups)]
   call.ticks += 1
   call.spilled += shake_cups(edit @cups, before, @train)
 
@@ -193,6 +193,11 @@ fn shake_cups(edit cups: Cups, before: Train, after: Train) -> Int {
   }
 
   spilled
+}
+
+// Lets a last splash die down.
+fn settle_cups(edit cups: Cups) {
+  for edit cup in cups { _ = cup.shake(0) }
 }
 
 fn top_up_cups(edit cups: Cups) {

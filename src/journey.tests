@@ -111,3 +111,11 @@ test "the cups are topped up after each station, and a finished record stays as 
   journey.run(Controls { handle: :full }, 300)
   expect journey.calls == finished
 }
+
+test "a splash dies down even if the journey ends during it" {
+  var journey = Journey.new([halt(-9, [1])])
+  while journey.next_call() is not none { journey.tick(Controls { throttle: :full }) }
+  expect journey.cups.any(cup => cup.is_splashing())
+  journey.run(Controls { throttle: :full }, ticks_per_second)
+  expect not journey.cups.any(cup => cup.is_splashing())
+}
