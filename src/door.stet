@@ -26,6 +26,19 @@ pub type Alignment = short(Int) | beside | past(Int)
 pub fn alignment(train: Train, car: Car, platform: Platform) -> Alignment {
   claim (result is :beside) == overlaps(train, car, platform)
 
+  // The distance is the least that would do.
+  claim if result is :short(distance) {
+    distance > 0
+      and would_overlap(train, car, platform, distance)
+      and not would_overlap(train, car, platform, distance - 1)
+  }
+
+  claim if result is :past(distance) {
+    distance > 0
+      and would_overlap(train, car, platform, -distance)
+      and not would_overlap(train, car, platform, 1 - distance)
+  }
+
   start = doorway_start(train, car)
   end = start + doorway_width
   if end <= platform.start() { return :short(platform.start() - end + 1) }
@@ -34,7 +47,11 @@ pub fn alignment(train: Train, car: Car, platform: Platform) -> Alignment {
 }
 
 pub spec fn overlaps(train: Train, car: Car, platform: Platform) -> Bool {
-  doorway = train.fronts[car] - doorway_setback
+  would_overlap(train, car, platform, 0)
+}
+
+spec fn would_overlap(train: Train, car: Car, platform: Platform, moved_by: Int) -> Bool {
+  doorway = train.fronts[car] + moved_by - doorway_setback
   edge = platform.steps_along * step
   max(doorway, edge) < min(doorway + doorway_width, edge + step)
 }

@@ -1,0 +1,73 @@
+import ./fixtures { halt }
+import ./train { Controls }
+
+fn ruler(alignment: Alignment) -> Text {
+  var frame = Frame.new((80, 1))
+  draw_ruler(edit frame, alignment)
+  frame.text().trim_end()
+}
+
+fn column_of(text: Str, line: Str) -> Int? { line[..try line.find_bytes(text)].char_count() }
+
+// How many columns the marker is past the platform's.
+fn marker_offset(alignment: Alignment) -> Int? {
+  (try column_of("☺", ruler(alignment))) - (try column_of("█", ruler(:short(step))))
+}
+
+// Only a door that's at the platform has its marker there.
+test marker_offset {
+  :short(500 * step) => -60
+  :short(60 * step)  => -60
+  :short(59 * step)  => -59
+  :short(7 * step)   => -7
+  :short(step + 1)   => -2
+  :short(step)       => -1
+  :short(1)          => -1
+  :beside            => 0
+  :past(1)           => 1
+  :past(step)        => 1
+  :past(step + 1)    => 2
+  :past(4 * step)    => 4
+}
+
+test "the marker comes to each of the ruler's numbers with that many steps to go" {
+  steps = each(10, 20, 30, 40, 50)
+  expect column_of("☺", ruler(:short(steps * step))) == column_of("{steps}", ruler(:beside))
+}
+
+fn approach(run: Journey) -> List<Text> {
+  var frame = Frame.new((80, approach_rows))
+  draw_approach(edit frame, run)
+  frame.text().lines().map(line => copy line)
+}
+
+test "the ruler and the advice both follow the foremost door that has a passenger" {
+  var run = Journey.new([halt(-9, [1]), halt(-15, [2, 4])])
+  for _ in 0..25 { run.tick(Controls {}) }
+  expect approach(run) == [
+    " Approach ··········50········40········30········20······☺·10········█",
+    "          Car 4's door has 11.5 steps to go.",
+  ]
+}
+
+test "the advice says why a door at the platform has shut" {
+  var run = Journey.new([halt(-9, [1])])
+  run.tick(Controls {})
+  expect approach(run)[1].trim() == "Car 1's door is open. Hold still!"
+  while run.train.is_still(1) { run.tick(Controls { throttle: :crawl }) }
+  expect approach(run)[1].trim() == "Car 1's door is at the platform, but the car is moving."
+}
+
+fn heading(run: Journey) -> Text {
+  var frame = Frame.new((80, 1))
+  draw_heading(edit frame, run)
+  frame.text().words().list().join(" ")
+}
+
+test "the heading has the next station's doors, and is late just when the record would be" {
+  var run = Journey.new([halt(-9, [1]), halt(-21, [2, 3, 4]), halt(90, [1])])
+  for _ in 0..25 + 11 * 20 - 1 { run.tick(Controls {}) }
+  expect heading(run) == "2/3 Halt ✗ Car 2 ✓ Car 3 ☺ Car 4 Due in 0 s"
+  run.tick(Controls {})
+  expect heading(run) == "2/3 Halt ✗ Car 2 ✓ Car 3 ☺ Car 4 1 s late"
+}
