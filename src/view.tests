@@ -192,6 +192,87 @@ test "a pause stops the train and the clock, and then they carry on" {
   expect player.app.run.calls == unpaused.app.run.calls
 }
 
+// What a key does to the session, apart from working the levers.
+type Outcome = stays | goes_to(app.Phase) | starts_line(u32) | quits
+
+table outcome_on_line_7(phase: app.Phase, key: Str) -> Outcome {
+  :briefing                         | "\r"                  => :goes_to(:driving)
+  :driving                          | "p" or "q" or "\x1b"  => :goes_to(:paused)
+  :paused                           | "p" or "\r" or "\x1b" => :goes_to(:driving)
+  :ending(_)                        | "p" or "q" or "\x1b"  => :goes_to(:finished)
+  :paused or :finished              | "r"                   => :starts_line(7)
+  :finished                         | "\r"                  => :starts_line(8)
+  :briefing or :paused or :finished | "q"                   => :quits
+  _                                 | _                     => :stays
+}
+
+// An App has no `==`, because of the history that its brake keeps for the proofs.
+fn Player.expect_app(self, expected: App) {
+  expect (@app.line, @app.phase, @app.controls)
+    == (expected.line, expected.phase, expected.controls)
+  expect @app.run.calls == expected.run.calls
+  expect @app.run.train.fronts == expected.run.train.fronts
+  for car in 1..=consist.car_count {
+    expect @app.run.cup(car) == expected.run.cup(car)
+    expect @app.run.train.brake.pressure(car) == expected.run.train.brake.pressure(car)
+  }
+}
+
+// A player who is two seconds down line 7, with both levers moved.
+fn player_under_way(phase: app.Phase) -> Player {
+  var player = Player.new()
+  player.app = App.new(7, :driving)
+  player.press("dddss")
+  for _ in 0..40 { player.app.tick() }
+  player.app.phase = phase
+  _ = player.screen()
+  player
+}
+
+test "on each screen, each key does its own job and nothing else" {
+  phase = each(app.Phase.briefing, :driving, :paused, :ending(5), :finished)
+  key = each("\r", "\x1b", "p", "P", "q", "Q", "r", "R", "x")
+  var player = player_under_way(phase)
+  before = player.app
+  player.press(key)
+
+  outcome = outcome_on_line_7(phase, key.lower_ascii())
+  expect player.session.has_quit() == (outcome is :quits)
+  player.expect_app(match outcome {
+    :stays | :quits => before
+    :goes_to(next) => App { ..before, phase: next }
+    :starts_line(line) => App { line, run: Journey.new(route.generate(line)), phase: :driving }
+  })
+}
+
+test "behind a notice, neither the levers nor the train nor the clock can move" {
+  var player = player_under_way(each(app.Phase.briefing, :paused, :finished))
+  before = player.app
+  player.press(each("a", "s", " ", up))
+  player.wait(3)
+  player.expect_app(before)
+}
+
+test "the line after the last number is line 0" {
+  var player = Player.new()
+  player.app = App.new(4_294_967_295, :finished)
+  player.press("\r")
+  player.expect_app(App.new(0, :driving))
+}
+
+test "a second of real time is 20 ticks" {
+  var player = Player.new()
+  player.press("d")
+  var expected = copy player.app
+  for _ in 0..20 { expected.tick() }
+  for _ in 0..100 {
+    player.session.advance(10ms)
+    player.press("x")
+  }
+
+  player.expect_app(expected)
+}
+
 test "it takes a second Q to quit a journey" {
   var player = Player.new()
   player.press("q")

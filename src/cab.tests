@@ -1,0 +1,51 @@
+import ./fixtures { halt }
+
+fn panel(run: Journey, controls: Controls = Controls {}) -> List<Text> {
+  var frame = Frame.new((80, rows))
+  draw(edit frame, run, controls)
+  frame.text().lines().map(line => line.pad_end(80))
+}
+
+// The ten columns of a row that are under a vehicle's name.
+fn under(name: Str, lines: [Text], row: Int) -> List<Char> {
+  left = (lines[0].find_bytes(name) else panic("{name} has no gauges")) - 2
+  copy lines[row].char_list()[left..left + 10]
+}
+
+test "the gauges under a vehicle's name show its own brake and its own cup" {
+  levels = "_▁▂▃▄▅▆▇█".char_list()
+  var run = Journey.new([halt(1000, [1])]), have_cups_differed = false
+  for tick in 0..600 {
+    // Snatching and hard braking by turns empty the cups at different rates.
+    run.tick(
+      if tick % 200 < 140 { Controls { throttle: :full } } else { Controls { handle: :full } }
+    )
+    if run.cup(1).spoons != run.cup(4).spoons { have_cups_differed = true }
+    lines = panel(run)
+    for vehicle, name in ["Engine", "Car 1", "Car 2", "Car 3", "Car 4"] {
+      bars = under(name, lines, 1).count(char => char == '━')
+      expect bars == (run.train.brake.pressure(vehicle) + 2) / 3
+      if vehicle == engine { continue }
+
+      cup = under(name, lines, 2)
+      expect cup[3] == levels[run.cup(vehicle).spoons]
+      expect cup.has('∴') == run.cup(vehicle).is_splashing()
+    }
+  }
+
+  expect have_cups_differed and run.cup(4).spoons == 0
+}
+
+test "each lever marks just the notch that it's at" {
+  (throttle, handle) = (each(Throttle.all), each(Handle.all))
+  lines = panel(Journey.new([]), Controls { throttle, handle }).map(line => line.lower_ascii())
+  expect lines[4].starts_with(" throttle") and lines[4].contains("[{throttle.name}]")
+  expect lines[5].starts_with(" brake") and lines[5].contains("[{handle.name}]")
+  expect lines.sum(line => line.count("[")) == 2
+}
+
+test "the speed is the engine's, even before the cars have started" {
+  var run = Journey.new([])
+  run.tick(Controls { throttle: :full })
+  expect run.train.is_still(1) and panel(run)[4].contains(" 0.3 steps a second")
+}
