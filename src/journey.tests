@@ -48,6 +48,47 @@ test "a careful driver sets everyone down on time, and spills nothing" (seed: u3
   expect journey.calls.all(call => call.spilled == 0)
 }
 
+// A leg is all that a station's allowance depends on: the last door at the station before, the
+// length of the run and this station's doors.
+data Leg { last_car: Int, run: Int, cars: List<Car> }
+
+fn legs(stations: [Station]) -> List<Leg> {
+  var found = List<Leg>(), last_car = 0, steps_along = 0
+  for station in stations {
+    found.push(Leg {
+      last_car,
+      run: station.platform.steps_along - steps_along,
+      cars: station.cars,
+    })
+
+    last_car = station.cars[station.cars.size - 1]
+    steps_along = station.platform.steps_along
+  }
+
+  found
+}
+
+test "every leg that a line can have is driven flawlessly, with under 10 seconds in hand" {
+  set_time_limit(120s)
+
+  // The first station has 4 choices of doors. After it come 4 or 6, following any of 4 last cars,
+  // and then 4, following any of 3. Each has 81 lengths of run.
+  leg_count = (4 + 4 * 4 + 6 * 4 + 4 * 3) * 81
+  var driven = Set<Leg>()
+  for seed in 0..30_000 {
+    stations = route.generate(u32(seed))
+    if legs(stations).all(leg => driven.has(leg)) { continue }
+
+    driven.extend(legs(stations))
+    for call in driven_well(stations).calls {
+      expect call.alighted() == call.station.cars.size and call.spilled == 0
+      expect 0 <= call.seconds_in_hand() < 10
+    }
+  }
+
+  expect driven.size == leg_count
+}
+
 test "Space from a crawl, as early as the README advises, lets the passenger off" {
   (car, early) = each((1, units.step / 2), (4, 2 * units.step))
   station = halt(20, [car])

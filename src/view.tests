@@ -1,8 +1,10 @@
 // A Session runs the view with no terminal.
 import ./consist
-import ./door { Platform }
+import ./door
+import ./driver
+import ./fixtures { halt }
 import ./journey { Journey }
-import ./route { Station }
+import ./route
 
 const up = "\x1b[A"
 const down = "\x1b[B"
@@ -74,8 +76,7 @@ test "the couplings are drawn sagging at rest, taut under power and squashed und
 // The train starts with car 1's door at a platform that's -9 steps along.
 fn player_at(steps_along: Int, cars: List<consist.Car>) -> Player {
   var player = Player.new()
-  halt = Station { name: "Halt", platform: Platform { steps_along }, cars, seconds_allowed: 10 }
-  player.app.run = Journey.new([halt])
+  player.app.run = Journey.new([halt(steps_along, cars)])
   player
 }
 
@@ -307,4 +308,28 @@ test "no run of keys breaks the game, or opens a door away from a platform" (
       expect lines[floor].char_list()[platform..platform + 2].any(char => char is ' ' | '☺')
     }
   }
+}
+
+// The one key that brings the levers nearer to where they're wanted.
+fn key_toward(wanted: Controls, now: Controls) -> Str? {
+  if wanted == now { return none }
+  if wanted == Controls { handle: :full } or now == Controls { handle: :full } { return " " }
+  if Int(wanted.throttle) < Int(now.throttle) { return left }
+  if Int(wanted.handle) > Int(now.handle) { return down }
+  if Int(wanted.handle) < Int(now.handle) { up } else { right }
+}
+
+test "a line can be driven flawlessly at the keyboard, with at most a key a tick" (line: u32) {
+  set_time_limit(120s)
+  var player = Player.new()
+  player.app = App.new(line, :driving)
+  for _ in 0..600 * units.ticks_per_second {
+    if player.app.phase is :finished { break }
+
+    wanted = driver.choose_controls(player.app.run, player.app.controls)
+    if key_toward(wanted, player.app.controls) is some(key) { player.press(key) }
+    player.app.tick()
+  }
+
+  expect player.screen().contains("Demerits: 0") and player.screen().contains("Flawless.")
 }
