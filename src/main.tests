@@ -50,3 +50,12 @@ test "a line's number is checked" {
   Env.arguments = ["--line", each("-1", "4294967296", "north")]
   expect main() == 2
 }
+
+test "it opens with the briefing, on a line that's picked at random" {
+  run_as_written()
+  Random.below.answer_next(31_415)
+  Stdin.after(1s, "\rp")
+  Stdin.after(2s, "q")
+  expect main() == 0 and Stdout.out.contains("The Smallest Station")
+  expect Stdout.out.contains("Paused on line 31415")
+}

@@ -1,6 +1,6 @@
 // The branch line: its stations, who gets off at each, and the timetable.
 import random
-import ./consist { Car, bunched_pitch, car_count, slack }
+import ./consist { Car, bunched_pitch, car_count, slack, vehicle_count }
 import ./door { Platform }
 import ./units { step }
 
@@ -33,6 +33,14 @@ fn seconds_allowed(steps_driven: Int, cars: [Car]) -> Int {
 }
 
 pub fn generate(seed: u32) -> List<Station> {
+  // Each platform is further past the one before than the train is long. So no door can be carried
+  // past a station while the train is still calling at the one before.
+  claim result.size == 5
+  claim every index in 1..result.size {
+    (result[index].platform.steps_along - result[index - 1].platform.steps_along) * step
+      > vehicle_count * (bunched_pitch + slack)
+  }
+
   var rng = random.new(seed), stations = List<Station>(), steps_along = 0, last_car = 0
   names = rng.sample(halt_names, passenger_counts.size)
   every_car = List.filled_by(car_count, index => Car(index + 1))
@@ -65,3 +73,17 @@ test "a line has five different stations in order, and nine passengers" (seed: u
 }
 
 expect generate(1) == generate(1) and generate(1) != generate(2)
+
+// Players can pass a line's number on, so it shouldn't come to mean another line by accident.
+test "line 7 stays the same" {
+  timetable = generate(7).map(
+    station => (station.name, station.platform.steps_along, station.cars, station.seconds_allowed)
+  )
+  expect timetable == [
+    ("Narrowly", 140, [1], 35),
+    ("Thimble Green", 218, [2], 27),
+    ("Stamp End", 300, [3, 4], 36),
+    ("Barely-on-Sea", 446, [3, 4], 43),
+    ("Great Smidgen", 561, [1, 2, 3], 46),
+  ]
+}
