@@ -31,6 +31,11 @@ test "the record has a row for each station, and adds them up" {
   ]
 }
 
+test "one second late isn't on time" {
+  marks = Marks { seconds_late: 1, missed_doors: 0, spoons_spilled: 1 }
+  expect marks.as_row("Here") == "Here                   1 s              0       1 spoon"
+}
+
 test verdict {
   0   => "Flawless. The stationmaster has had to sit down."
   1   => "A credit to the branch line."

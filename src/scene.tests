@@ -120,19 +120,40 @@ test "only the next station's passengers are pointed out" {
 test "a passenger who's carried past shouts for 20 steps, even if another waits at that door" {
   (car, next_car) = (Car(each(1, 4)), Car(each(1, 4)))
   station = halt(10, [car])
-  var run = Journey.new([station, halt(80, [next_car])])
+  var run = Journey.new([halt(-70, [2]), station, halt(80, [next_car])])
   for _ in 0..100 {
     for _ in 0..4 { run.tick(Controls { throttle: :half }) }
     picture = Picture.of(run)
     column = picture.doorway(car)[0]
-    is_shouting = run.calls[0].door(car) is :missed
+    is_shouting = run.calls[1].door(car) is :missed
       and door.alignment(run.train, car, station.platform) is :past(distance)
       and distance <= 20 * units.step
 
     expect (picture.row(speech_height)[column - 3..column + 5] == "My stop!".char_list())
       == is_shouting
     expect (picture.row(window_height)[column] == '☹') == is_shouting
+    expect picture.columns_of('☺', -1).is_empty()
   }
 
   expect door.alignment(run.train, car, station.platform) is :past(far) and far > 20 * units.step
+}
+
+test "at speed the train holds its place in the picture, and the country goes by backward" {
+  var run = Journey.new([])
+  for _ in 0..400 { run.tick(Controls { throttle: :half }) }
+  for _ in 0..20 {
+    pole = Picture.of(run).columns_of('┼', 7).first_where(column => column > 10)
+      else panic("there's no pole")
+    for _ in 0..3 { run.tick(Controls { throttle: :half }) }
+    picture = Picture.of(run)
+    expect picture.columns_of('▗', roof_height) == [6, 19, 32, 45]
+    expect picture.columns_of('┼', 7).any(column => pole - 2 <= column < pole)
+  }
+}
+
+test "a waiting passenger's door is yellow, which no other door is" {
+  var frame = Frame.new((80, 14))
+  draw(edit frame, Journey.new([halt(70, [2])]), :shut)
+  yellow = frame.runs()[12 - 3].filter(run => run.style.color is :yellow)
+  expect yellow.map(run => run.text) == ["▓▓"]
 }

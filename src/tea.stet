@@ -47,3 +47,11 @@ test "a harder jolt spills more, up to what's in the cup" {
   for _ in 0..splash_ticks { _ = cup.shake(0) }
   expect not cup.is_splashing()
 }
+
+test "a splash shows for 20 ticks" {
+  var cup = Cup.new()
+  for tick in 0..=20 {
+    _ = cup.shake(if tick == 0 { 2201 } else { 0 })
+    expect cup.is_splashing() == (tick < 20)
+  }
+}

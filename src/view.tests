@@ -333,3 +333,46 @@ test "a line can be driven flawlessly at the keyboard, with at most a key a tick
 
   expect player.screen().contains("Demerits: 0") and player.screen().contains("Flawless.")
 }
+
+test "all down a line, each door opens over a platform that has its station's name" {
+  var player = Player.new(), doors_opened = Set<(Int, Int)>()
+  while player.app.run.next_call() is some(index) {
+    player.app.controls = driver.choose_controls(player.app.run, player.app.controls)
+    player.app.tick()
+    call = player.app.run.calls[index]
+    car = call.station.cars.first_where(car => call.door(car) == :open(1)) else continue
+    doors_opened.add((index, car))  // A door that slams on the rebound opens more than once.
+
+    screen = player.screen()
+    lines = screen.lines()
+    (heading, nameboard, floor, wheels, grass) =
+      (lines[0], lines[5], lines[11], lines[12], lines[14])
+    expect heading.contains("{index + 1}/5 {call.station.name}") and heading.contains("☺ Car {car}")
+    expect nameboard.contains(call.station.name)
+    expect (column_of("▀  ▀", floor) + 1 - column_of("██", wheels)).abs() < 2
+    expect grass.count("☺") == call.station.cars.find(car)
+  }
+
+  expect doors_opened.size == 9
+}
+
+test "the whole record is on the screen" {
+  var player = Player.new()
+  player.press("ddd")
+  while player.app.phase is not :finished { player.app.tick() }
+  screen = player.screen()
+  for line in record.lines(player.app.run.calls) { expect screen.contains(line) }
+  for station in route.generate(1) { expect screen.contains(station.name) }
+}
+
+test "the screen shows where the keys have put the levers" {
+  var player = Player.new()
+  player.press("dss")
+  expect player.screen().contains("[Crawl]") and player.screen().contains("[Firm]")
+}
+
+test "a short terminal loses only sky" {
+  var whole = Player.new(), short = Player.new((80, 20))
+  (whole_screen, short_screen) = (whole.screen(), short.screen())
+  expect short_screen.lines() == whole_screen.lines()[..1] + whole_screen.lines()[5..]
+}
