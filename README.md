@@ -36,21 +36,44 @@ crawl up to the platform, and press Space early: about half a step for car 1, an
 
 ## What's proved
 These hold however the train is driven.
-- A door is open only while its own car is still and its doorway overlaps the platform.
-- No coupling stretches beyond its slack, and no car runs into the one ahead.
-- Each car's brake has the pressure that the vehicle ahead had six ticks before, and the engine's
-  moves toward the handle's by one unit a tick. How that pressure slows a car is only tested.
-- Once the journey has begun, no passenger appears, vanishes or is counted twice. They get off only
-  through their own open door, and it's missed only when it can never reach the platform again.
-- The columns worked out for a stopped car's door overlap the platform's just when the two really
-  overlap. Drawing them there is only tested.
-- A cup spills only at a jolt over the limit, and loses just what it spills. Measuring the jolt and
-  adding up the record are only tested.
+- **Doors.** A door is open only while its own car is still and its doorway overlaps the platform,
+  and a waiting passenger's opens as soon as that's so.
+- **Couplings.** None stretches beyond its slack, and no car runs into the one ahead.
+- **The brake.** Each car's has the pressure that the vehicle ahead had a fixed number of ticks
+  before, and the engine's moves toward the handle's by one unit a tick. With the throttle shut and
+  no buffer or coupling acting, each vehicle is slowed by just its own pressure and the rolling
+  drag. How that combines with pulls and bumps is only tested.
+- **The levers.** Each notch of the brake has more pressure than the last, and each of the throttle
+  has more pull and a higher top speed.
+- **Passengers.** Each one that a station lists starts aboard, and is counted once, as off or as
+  missed. They get off only when their own door has been open for the full time, and it's missed
+  only when it can never reach the platform again.
+- **Tea.** Until the journey ends, a cup that isn't empty spills just when its own car is jolted
+  over the limit. What it loses is put down to the next station, and the record's total is the sum
+  of the stations'. The cups are topped up as each station is finished with, and at no other time.
+- **The verdict** is "Flawless" just when no station was a whole second late, no door was missed
+  and no tea was spilled. The other verdicts and the figures that are printed are only tested.
+- **The picture.** The columns worked out for a stopped car's door overlap the platform's just when
+  the two really overlap, and no door's are off the side of an 80-column screen. The distance to go
+  is the least that would bring the door to the platform. Drawing all of these is only tested.
+- **The line** has five stations, which are more than a train's length apart.
+
+The proofs take the game's numbers as given, such as the brake's 6 ticks, a door's 24 and the limit
+on a jolt. Tests check those.
 
 ## What's only tested
-The bunching and rebound, the stations and their timetable, the record, the keys and the screens. A
-scripted driver finishes generated lines on time, with no door missed and no tea spilled. Overflow
-and indexes are checked at run time.
+- **That a journey can be flawless.** A scripted driver makes no mistake on any of the 4,536 legs
+  that lines are made of, nor on some whole lines that it drives by the real keys. That's every
+  length of run with every choice of doors, but not every order that legs can come in. It knows
+  exact distances and speeds, and reacts within a tick, so it doesn't show how hard a person finds
+  the game.
+- **The feel of the train:** the bunching, the rebound and the stopping distances.
+- **The screens.** Tests read the drawn picture for each kind of door, every platform of a line, the
+  ruler, the gauges and the record. The only color that they check is a waiting door's.
+- **The keys** on each screen, the timetable, and starting and quitting on a terminal.
+
+Overflow and indexes are checked at run time, and the proofs say nothing of a call that fails such
+a check.
 
 ## Where things are
 | In src/ | What it has |
