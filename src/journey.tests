@@ -101,6 +101,18 @@ test "Space from a crawl, as early as the README advises, lets the passenger off
   expect journey.calls[0].door(car) is :alighted
 }
 
+test "Light stops a crawl and lets the passenger off, even if the throttle is left open" {
+  station = halt(20, [1])
+  var journey = Journey.new([station])
+  while door.alignment(journey.train, 1, station.platform) is :short(gap) and gap > 4 * units.step {
+    journey.tick(Controls { throttle: :crawl })
+  }
+
+  journey.run(Controls { throttle: :crawl, handle: :light }, 400)
+  expect door.alignment(journey.train, 1, station.platform) is :beside
+  expect journey.calls[0].door(1) is :alighted
+}
+
 fn Journey.tea_left(self) -> Int { @cups.sum(cup => cup.spoons) }
 
 test "snatching the slack spills tea, and so does braking hard, but not the light brake" {
