@@ -129,3 +129,28 @@ test "however it was driven, the train never runs away, and any brake brings it 
   train.run(Controls { handle: each(Handle.light, :firm, :full) }, 400)
   expect train.speeds == [0; vehicle_count]
 }
+
+// The momentum that the whole train loses in a tick while it's moving, by each vehicle's own brake.
+fn Train.resistance(self) -> Int {
+  [0, 1, 2, 3, 4].sum(vehicle => {
+    weight(vehicle) * (rolling_drag + @brake.pressure(vehicle) * consist.brake_grip(vehicle))
+  })
+}
+
+test "wherever the levers are left, the train comes to rest unless the pull beats the brakes" (
+  moves: List<(Controls, u8)>,
+) {
+  var driven = Train.new()
+  for (controls, ticks) in moves { driven.run(controls, ticks) }
+  for throttle in Throttle.all {
+    for handle in Handle.all {
+      var train = copy driven
+      train.run(Controls { throttle, handle }, 2000)
+      if throttle.pull * weight(engine) > train.resistance() {
+        expect train.speeds.all(speed => speed > throttle.top_speed / 2)
+      } else {
+        expect train.speeds == [0; vehicle_count]
+      }
+    }
+  }
+}
