@@ -18,6 +18,7 @@
 ## Other rules
 - There are 20 ticks in a second. The brake takes 30 to come fully on, and as many to come off.
 - A coupling has one step of slack, and the buffers' springs act over the inner half of it.
+- The brake works against an open throttle. Light stops the train against Crawl, and Firm against any.
 - The engine never rolls backward, though the cars may.
 - A passenger needs their door open for 24 ticks. If their car moves, it shuts and they start again.
 - A door is missed once it would be past the platform even with every coupling at full stretch.

@@ -38,10 +38,15 @@ const buffer_softness = 28
 // The share of their closing speed with which two vehicles part after a bump.
 const bounce_percent = 50
 
-// A bump can set off another in the same tick, in either direction.
-const bump_rounds = 4
+// A bump can set off another in the same tick, in either direction, and it takes several for a
+// braked car to bring up the heavier engine.
+const bump_rounds = 8
 
 type PerVehicle = [Int; vehicle_count]
+
+// The most speed that friction can take from each vehicle in a tick.
+type Friction = [Loss; vehicle_count]
+type Loss = Int where it >= 0
 
 pub type Train {
   // Where the front of each vehicle is.
@@ -67,11 +72,18 @@ pub fn Train.stretch(self, car: Car) -> Int { @fronts[car - 1] - @fronts[car] - 
 
 pub fn Train.is_still(self, vehicle: Vehicle) -> Bool { @speeds[vehicle] == 0 }
 
-// A vehicle's speed after a tick of friction, to which only its own brake contributes.
-spec fn slowed(speeds: PerVehicle, brakes: Brake, vehicle: Vehicle) -> Int {
-  speed = speeds[vehicle]
-  loss = rolling_drag + brakes.pressure(vehicle) * consist.brake_grip(vehicle)
+// Only a vehicle's own brake contributes to its friction.
+spec fn own_friction(brakes: Brake, vehicle: Vehicle) -> Int {
+  rolling_drag + brakes.pressure(vehicle) * consist.brake_grip(vehicle)
+}
+
+spec fn toward_rest(speed: Int, loss: Int) -> Int {
   if speed > 0 { max(speed - loss, 0) } else { min(speed + loss, 0) }
+}
+
+// A vehicle's speed after a tick of friction.
+spec fn slowed(speeds: PerVehicle, brakes: Brake, vehicle: Vehicle) -> Int {
+  toward_rest(speeds[vehicle], own_friction(brakes, vehicle))
 }
 
 spec fn Train.are_buffers_clear(self) -> Bool {
@@ -112,15 +124,18 @@ pub fn Train.tick(edit self, controls: Controls) {
 
   @brake.tick(controls.handle)
 
-  var speeds = @speeds
+  var speeds = @speeds, friction_left = @friction()
   pull(edit speeds[engine], controls.throttle)
   @push_buffers(edit speeds)
-  @slow_down(edit speeds)
+  slow_down(edit speeds, edit friction_left)
   spec unbumped = speeds
   for _ in 0..bump_rounds {
     invariant if @has_room_for(unbumped) { speeds == unbumped }
+    invariant every vehicle: Vehicle { speeds[vehicle] == 0 or friction_left[vehicle] == 0 }
 
+    // A vehicle that its brake has stopped has friction to spare, with which it resists a bump.
     @bump(edit speeds)
+    slow_down(edit speeds, edit friction_left)
   }
 
   @hold_together(edit speeds)
@@ -143,13 +158,29 @@ fn Train.push_buffers(self, edit speeds: PerVehicle) {
   }
 }
 
-// Friction can stop a vehicle, but never turns it round.
-fn Train.slow_down(self, edit speeds: PerVehicle) {
-  claim every vehicle: Vehicle { speeds[vehicle] == slowed(old speeds, @brake, vehicle) }
+fn Train.friction(self) -> Friction {
+  claim every vehicle: Vehicle { result[vehicle] == own_friction(@brake, vehicle) }
+
+  var friction: Friction = [0; vehicle_count]
+  for vehicle in 0..vehicle_count {
+    friction[vehicle] = rolling_drag + @brake.pressure(vehicle) * consist.brake_grip(vehicle)
+  }
+
+  friction
+}
+
+// Friction can stop a vehicle, but never turns it round. It's used up by the speed that it takes.
+fn slow_down(edit speeds: PerVehicle, edit friction: Friction) {
+  claim every vehicle: Vehicle {
+    (speed, available) = ((old speeds)[vehicle], (old friction)[vehicle])
+    speeds[vehicle] == toward_rest(speed, available)
+      and friction[vehicle] == max(available - max(speed, -speed), 0)
+  }
 
   for vehicle in 0..vehicle_count {
-    friction = rolling_drag + @brake.pressure(vehicle) * consist.brake_grip(vehicle)
-    speeds[vehicle] -= speeds[vehicle].clamp(-friction, friction)
+    loss = speeds[vehicle].clamp(-friction[vehicle], friction[vehicle])
+    speeds[vehicle] -= loss
+    friction[vehicle] -= loss.abs()
   }
 }
 
@@ -161,7 +192,9 @@ fn Train.bump(self, edit speeds: PerVehicle) {
     parting = speeds[car - 1] - speeds[car]
     if 0 <= @stretch(car) + parting <= slack { continue }
 
-    share = parting * (100 + bounce_percent) / (100 * (weight(car - 1) + weight(car)))
+    // This rounds away from 0, or a slow enough engine could drag its cars without feeling them.
+    both_weights = weight(car - 1) + weight(car)
+    share = parting.sign() * (parting.abs() * (100 + bounce_percent)).ceil_div(100 * both_weights)
     speeds[car - 1] -= share * weight(car)
     speeds[car] += share * weight(car - 1)
   }
