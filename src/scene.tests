@@ -151,6 +151,19 @@ test "at speed the train holds its place in the picture, and the country goes by
   }
 }
 
+test "the platform only comes nearer as the train slows down for it" {
+  var run = Journey.new([halt(70, [1])]), columns = List<Int>()
+  for _ in 0..each(300..305) { run.tick(Controls { throttle: :half }) }
+  while not run.train.is_still(engine) {
+    run.tick(Controls { handle: :light })
+    if Picture.of(run).platform().first() is some(column) { columns.push(column) }
+  }
+
+  columns.dedup()
+  expect columns.size > 5
+  expect columns == columns.sorted().reversed()
+}
+
 test "a waiting passenger's door is yellow, which no other door is" {
   var frame = Frame.new((80, 14))
   draw(edit frame, Journey.new([halt(70, [2])]), :shut)
