@@ -49,3 +49,16 @@ pub proof fn stopped_doors_are_shown_truly(train: Train, car: Car, platform: Pla
 pub proof fn every_door_is_in_view(train: Train, car: Car) {
   claim 0 <= Camera.following(train).doorway_column(train, car) < nose_column
 }
+
+// Whatever its speed does, the engine is never seen to lurch backward. The ground slides by as far
+// as the engine has gone, to within a column, and the platforms slide with it.
+pub proof fn the_ground_keeps_pace_with_the_engine(now: Train, later: Train, platform: Platform) {
+  require later.fronts[engine] >= now.fronts[engine]
+
+  spec before = Camera.following(now)
+  spec after = Camera.following(later)
+  spec slid = before.column_of(0) - after.column_of(0)
+  claim slid >= 0
+  claim -column < slid * column - (later.fronts[engine] - now.fronts[engine]) < column
+  claim before.platform_column(platform) - after.platform_column(platform) == slid
+}
