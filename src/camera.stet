@@ -1,5 +1,5 @@
 // Which column of the screen shows each place on the line.
-import ./consist { Car, engine }
+import ./consist { Car, Vehicle, engine }
 import ./door { Platform }
 import ./train { Train }
 import ./units { step }
@@ -12,24 +12,30 @@ pub const nose_column = 68
 
 const walking_pace = 2000
 
-pub type Camera { left_edge: Int }
+// The place on the line that's at the left of the screen, for the ground and for the train.
+pub type Camera { ground_edge: Int, train_edge: Int }
 
-// At speed the camera glides with the engine, so that the cars don't flicker between columns. Once
-// it matters just where a door is, the camera keeps to the same whole columns as the platforms.
+// The ground goes by in whole columns. At speed the train is drawn as seen from the engine, so that
+// the cars don't flicker. Once it matters just where a door is, it keeps to the ground's columns.
 pub fn Camera.following(train: Train) -> Camera {
   left_edge = train.fronts[engine] - nose_column * column
-  if train.speeds[engine] <= walking_pace or train.speeds.has(0) {
-    Camera { left_edge: left_edge.floor_div(column) * column }
-  } else {
-    Camera { left_edge: left_edge - column / 2 }
-  }
+  ground_edge = left_edge.floor_div(column) * column
+  is_slow = train.speeds[engine] <= walking_pace or train.speeds.has(0)
+  Camera { ground_edge, train_edge: if is_slow { ground_edge } else { left_edge - column / 2 } }
 }
 
-pub fn Camera.column_of(self, position: Int) -> Int { (position - @left_edge).floor_div(column) }
+// The column of a place on the ground.
+pub fn Camera.column_of(self, position: Int) -> Int { (position - @ground_edge).floor_div(column) }
+
+fn Camera.train_column(self, position: Int) -> Int { (position - @train_edge).floor_div(column) }
+
+pub fn Camera.front_column(self, train: Train, vehicle: Vehicle) -> Int {
+  @train_column(train.fronts[vehicle])
+}
 
 // A doorway and a platform are each drawn two columns wide, from these columns.
 pub fn Camera.doorway_column(self, train: Train, car: Car) -> Int {
-  @column_of(door.doorway_start(train, car))
+  @train_column(door.doorway_start(train, car))
 }
 
 pub fn Camera.platform_column(self, platform: Platform) -> Int { @column_of(platform.start()) }
@@ -58,6 +64,7 @@ pub proof fn the_ground_keeps_pace_with_the_engine(now: Train, later: Train, pla
   spec before = Camera.following(now)
   spec after = Camera.following(later)
   spec slid = before.column_of(0) - after.column_of(0)
+  claim before.front_column(now, engine) == after.front_column(later, engine)
   claim slid >= 0
   claim -column < slid * column - (later.fronts[engine] - now.fronts[engine]) < column
   claim before.platform_column(platform) - after.platform_column(platform) == slid

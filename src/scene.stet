@@ -97,7 +97,7 @@ fn draw_smoke(edit frame: Frame, view: Camera, throttle: Throttle) {
 }
 
 fn rear_column(view: Camera, train: Train, vehicle: Vehicle) -> Int {
-  view.column_of(train.fronts[vehicle]) - vehicle_columns
+  view.front_column(train, vehicle) - vehicle_columns
 }
 
 fn draw_vehicle(
@@ -118,7 +118,7 @@ fn draw_vehicle(
 
 // A coupling is squashed, sagging or taut, according to the gap that it spans.
 fn draw_coupling(edit frame: Frame, view: Camera, train: Train, car: Car) {
-  front = view.column_of(train.fronts[car])
+  front = view.front_column(train, car)
   chain = match rear_column(view, train, car - 1) - front {
     1 => "╫"
     2 => "╰╯"
