@@ -59,3 +59,12 @@ test "it opens with the briefing, on a line that's picked at random" {
   expect main() == 0 and Stdout.out.contains("The Smallest Station")
   expect Stdout.out.contains("Paused on line 31415")
 }
+
+test "Esc pauses even if another key comes hard after it" {
+  run_as_written()
+  Stdin.after(1s, "\rdd")
+  Stdin.after(2s, "\x1b")
+  Stdin.after(2s + 30ms, " ")
+  Stdin.after(3s, "\x03")
+  expect main() == 130 and Stdout.out.contains("Paused on line")
+}
