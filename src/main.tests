@@ -2,6 +2,7 @@
 import sockets { FakeSignals }
 import system { FakeEnv, FakeLog, FakeStdin, FakeStdout }
 import unix { FakeTerminal }
+import extra/tui
 
 with Env = FakeEnv.new(),
   Log = FakeLog.new(),
@@ -67,4 +68,34 @@ test "Esc pauses even if another key comes hard after it" {
   Stdin.after(2s + 30ms, " ")
   Stdin.after(3s, "\x03")
   expect main() == 130 and Stdout.out.contains("Paused on line")
+}
+
+// How a session stands at its last frame. `notches` has those that the levers are at.
+data Standing { has_quit: Bool, is_paused: Bool = false, notches: List<Text> = [] }
+
+fn standing_after(first: Str, gap: Duration, second: Str) -> Standing {
+  (Stdin.scheduled, Stdout.out) = ([], [])
+  Stdin.after(100ms, "\rds")
+  Stdin.after(200ms, first)
+  Stdin.after(200ms + gap, second)
+  Stdin.after(600ms, "\x03")
+  if main() == 0 { return Standing { has_quit: true } }
+
+  leave_screen = "\x1b[?1049l"
+  var pane = tui.Pane.new(80, 24, 0)
+  _ = pane.push(Stdout.out.cut_bytes(leave_screen).0)
+  screen = pane.frame(0).text()
+  notches = screen.words().filter(word => word.starts_with("[")).map(word => copy word)
+  expect notches.size == 2
+  Standing { has_quit: false, is_paused: screen.contains("Paused"), notches }
+}
+
+test "any two keys do the same, however close together they come" {
+  run_as_written()
+  keys = [
+    "\x1b", "\r", " ", "\x1b[A", "\x1b[B", "\x1b[C", "\x1b[D", "w", "a", "s", "d", "p", "q", "r",
+  ]
+  (first, second) = (each(keys), each(keys))
+  apart = standing_after(first, 200ms, second)
+  for gap in [0ms, 30ms] { expect standing_after(first, gap, second) == apart }
 }
