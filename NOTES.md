@@ -28,5 +28,7 @@
   passenger is off or missed. Neither lateness nor time in hand carries over. Part seconds are dropped.
 - Each car has a cup of 8 spoons of tea, which is topped up after each station.
 - A second late is 1 demerit, a spoon of tea 1, and a missed door 30.
+- Esc counts however soon another key follows. A terminal sends Alt and a letter in the same way,
+  so that pauses too, and Alt-Q then quits and Alt-R starts again.
 - After the record, Enter starts the line with the next number. Nothing is saved.
 - A smaller terminal cuts the picture off, from the sky down and from the right.
