@@ -81,9 +81,11 @@ spec fn toward_rest(speed: Int, loss: Int) -> Int {
   if speed > 0 { max(speed - loss, 0) } else { min(speed + loss, 0) }
 }
 
-// A vehicle's speed after a tick of friction.
-spec fn slowed(speeds: PerVehicle, brakes: Brake, vehicle: Vehicle) -> Int {
-  toward_rest(speeds[vehicle], own_friction(brakes, vehicle))
+// A vehicle's speed after a tick in which it feels neither of its neighbors.
+spec fn Train.free_speed(self, throttle: Throttle, brakes: Brake, vehicle: Vehicle) -> Int {
+  speed = @speeds[vehicle]
+  gain = if vehicle == engine { max(min(throttle.pull, throttle.top_speed - speed), 0) } else { 0 }
+  toward_rest(speed + gain, own_friction(brakes, vehicle))
 }
 
 spec fn Train.are_buffers_clear(self) -> Bool {
@@ -95,10 +97,10 @@ spec fn Train.has_room_for(self, speeds: PerVehicle) -> Bool {
   every car in 1..=car_count { 0 <= @stretch(car) + speeds[car - 1] - speeds[car] <= slack }
 }
 
-// No buffer is pressed in, and a tick under these brakes takes no coupling past either end.
-spec fn Train.runs_freely(self, brakes: Brake) -> Bool {
+// No buffer is pressed in, and a tick at the free speeds takes no coupling past either end.
+spec fn Train.runs_freely(self, throttle: Throttle, brakes: Brake) -> Bool {
   @are_buffers_clear() and every car in 1..=car_count {
-    parting = slowed(@speeds, brakes, car - 1) - slowed(@speeds, brakes, car)
+    parting = @free_speed(throttle, brakes, car - 1) - @free_speed(throttle, brakes, car)
     0 <= @stretch(car) + parting <= slack
   }
 }
@@ -117,9 +119,12 @@ pub fn Train.tick(edit self, controls: Controls) {
   claim @fronts[engine] >= (old @fronts)[engine]
   claim @brake.follows(old @brake, controls.handle)
 
-  // When nothing else acts on the vehicles, each is slowed by just the pressure that it now has.
-  claim if controls.throttle is :shut and (old self).runs_freely(@brake) {
-    every vehicle: Vehicle { @speeds[vehicle] == slowed(old @speeds, @brake, vehicle) }
+  // When the vehicles don't feel each other, only the engine is pulled, and each is slowed by just
+  // the pressure that it now has.
+  claim if (old self).runs_freely(controls.throttle, @brake) {
+    every vehicle: Vehicle {
+      @speeds[vehicle] == (old self).free_speed(controls.throttle, @brake, vehicle)
+    }
   }
 
   @brake.tick(controls.handle)

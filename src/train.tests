@@ -130,9 +130,11 @@ test "however it was driven, the train never runs away, and any brake brings it 
   expect train.speeds == [0; vehicle_count]
 }
 
+const vehicles = List.filled_by(vehicle_count, index => Vehicle(index))
+
 // The momentum that the whole train loses in a tick while it's moving, by each vehicle's own brake.
 fn Train.resistance(self) -> Int {
-  [0, 1, 2, 3, 4].sum(vehicle => {
+  vehicles.sum(vehicle => {
     weight(vehicle) * (rolling_drag + @brake.pressure(vehicle) * consist.brake_grip(vehicle))
   })
 }
@@ -152,5 +154,26 @@ test "wherever the levers are left, the train comes to rest unless the pull beat
         expect train.speeds == [0; vehicle_count]
       }
     }
+  }
+}
+
+fn Train.momentum(self) -> Int { vehicles.sum(vehicle => weight(vehicle) * @speeds[vehicle]) }
+
+test "bunched or stretched, a moving train gains just its pull and loses just its own brakes" {
+  first = Controls { throttle: each(Throttle.all), handle: each(Handle.all) }
+  second = Controls { throttle: each(Throttle.all), handle: each(Handle.all) }
+  var train = cruising(each(Throttle.half, :full))
+  for controls in List.filled(35, first) + List.filled(100, second) {
+    // A vehicle that stops within a tick doesn't use all of its friction.
+    if train.speeds.any(speed => speed < 1000) { break }
+
+    before = train
+    train.tick(controls)
+    gain = (controls.throttle.top_speed - before.speeds[engine]).clamp(0, controls.throttle.pull)
+    change = weight(engine) * gain - train.resistance()
+
+    // Speeds are whole numbers, so the engine can't take up quite all of its buffer's push.
+    push = max(buffer_travel - before.stretch(1), 0) / buffer_softness
+    expect train.momentum() == before.momentum() + change - push % weight(engine)
   }
 }
