@@ -27,6 +27,14 @@ pub fn App.new(line: u32, phase: Phase) -> App {
 }
 
 pub fn App.tick(edit self) {
+  // The journey goes on until everyone is off or missed, however late it is, and no longer.
+  claim if (old @phase) is :driving {
+    if @run.next_call() is none { @phase is :ending(_) } else { @phase is :driving }
+  }
+
+  // The train doesn't freeze as the journey ends.
+  claim @run.train.brake.follows((old @run).train.brake, (old @controls).handle)
+
   @run.tick(@controls)
   match @phase {
     :driving => if @run.next_call() is none { @phase = :ending(curtain_ticks) }
