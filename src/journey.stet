@@ -53,7 +53,15 @@ pub proof fn a_finished_call_counts_everyone_once(call: Call) {
 // Whole seconds until the call is late, which are negative once it is.
 pub fn Call.seconds_in_hand(self) -> Int { @station.seconds_allowed - @ticks / ticks_per_second }
 
-pub fn Call.seconds_late(self) -> Int { max(-@seconds_in_hand(), 0) }
+pub fn Call.seconds_late(self) -> Int {
+  claim result == @whole_seconds_over()
+
+  max(-@seconds_in_hand(), 0)
+}
+
+pub spec fn Call.whole_seconds_over(self) -> Int {
+  max(@ticks - @station.seconds_allowed * ticks_per_second, 0) / ticks_per_second
+}
 
 // It's less than a whole second late, with no tea spilled and no door missed.
 pub spec fn Call.is_faultless(self) -> Bool {

@@ -8,6 +8,8 @@ spec fn is_faultless(calls: [Call]) -> Bool {
 }
 
 fn totals(calls: [Call]) -> Marks {
+  claim result.seconds_late == calls.sum(call => call.whole_seconds_over())
+  claim result.missed_doors == calls.sum(call => call.missed_doors())
   claim result.spoons_spilled == calls.sum(call => call.spilled)
   claim result.seconds_late >= 0 and result.missed_doors >= 0 and result.spoons_spilled >= 0
   claim (result == Marks { seconds_late: 0, missed_doors: 0, spoons_spilled: 0 })

@@ -1,4 +1,5 @@
 import ./door { Platform }
+import ./fixtures { halt }
 import ./journey { Journey }
 import ./route { Station }
 import ./train { Controls }
@@ -29,6 +30,19 @@ test "the record has a row for each station, and adds them up" {
     "Demerits: 105",
     "Letters will be written to the parish newsletter.",
   ]
+}
+
+test "a very bad call goes on the record in full" {
+  var run = Journey.new([halt(70, [1, 2, 3])]), ticks = 0
+  while run.next_call() is not none {
+    run.tick(Controls { throttle: if ticks < 3600 * 20 { :shut } else { :full } })
+    ticks += 1
+  }
+
+  expect ticks / 20 == 3612
+  rows = lines(run.calls).map(line => line.words().list().join(" "))
+  expect rows[2] == "Halt 3602 s 3 3 spoons" and rows[4] == "In all 3602 s 3 3 spoons"
+  expect rows[6] == "Demerits: 3695"
 }
 
 test "one second late isn't on time" {
