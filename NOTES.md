@@ -5,6 +5,11 @@
   overshoots is missed, unless the slack brings it back.
 - **Who opens a door?** SPEC.md doesn't give the player that job, so a passenger opens their own as
   soon as they may.
+- **What should a terminal under 80 by 24 do?** The game runs on with no warning, even if the train
+  or the platform is cut off. It could pause and ask for more room instead.
+- **How hard should "Flawless" be?** From a crawl, there's about a second in which to press Space,
+  and the timetable suits a driver who reacts at once. Nobody has tuned either with real players.
+  A slower crawl and a longer allowance would make it easier.
 
 ## What must always hold
 1. A door is open only while its own car is still and its doorway overlaps the platform.
@@ -30,5 +35,6 @@
 - A second late is 1 demerit, a spoon of tea 1, and a missed door 30.
 - Esc counts however soon another key follows. A terminal sends Alt and a letter in the same way,
   so that pauses too, and Alt-Q then quits and Alt-R starts again.
+- The record comes up two seconds after the journey ends. In that time, P, Esc or Q brings it at once.
 - After the record, Enter starts the line with the next number. Nothing is saved.
 - A smaller terminal cuts the picture off, from the sky down and from the right.

@@ -40,22 +40,26 @@ These hold however the train is driven.
   and a waiting passenger's opens as soon as that's so.
 - **Couplings.** None stretches beyond its slack, and no car runs into the one ahead.
 - **The brake.** Each car's has the pressure that the vehicle ahead had a fixed number of ticks
-  before, and the engine's moves toward the handle's by one unit a tick. With the throttle shut and
-  no buffer or coupling acting, each vehicle is slowed by just its own pressure and the rolling
-  drag. How that combines with pulls and bumps is only tested.
+  before, and the engine's moves toward the handle's by one unit a tick. With no buffer or coupling
+  acting, only the engine is pulled, and each vehicle is slowed by just its own pressure and the
+  rolling drag. A train that's bunched or taut, as it usually is when moving, is only tested.
 - **The levers.** Each notch of the brake has more pressure than the last, and each of the throttle
   has more pull and a higher top speed.
 - **Passengers.** Each one that a station lists starts aboard, and is counted once, as off or as
   missed. They get off only when their own door has been open for the full time, and it's missed
-  only when it can never reach the platform again.
+  only when it can never reach the platform again. A tick ends the journey just when all are off or
+  missed. That no key brings the record up sooner is only tested.
 - **Tea.** Until the journey ends, a cup that isn't empty spills just when its own car is jolted
   over the limit. What it loses is put down to the next station, and the record's total is the sum
   of the stations'. The cups are topped up as each station is finished with, and at no other time.
-- **The verdict** is "Flawless" just when no station was a whole second late, no door was missed
-  and no tea was spilled. The other verdicts and the figures that are printed are only tested.
+- **The record** adds up each station's whole seconds of lateness and its missed doors. The verdict
+  is "Flawless" just when there are none of either, and no tea was spilled. The other verdicts and
+  the printing of the figures are only tested.
 - **The picture.** The columns worked out for a stopped car's door overlap the platform's just when
   the two really overlap, and no door's are off the side of an 80-column screen. The distance to go
-  is the least that would bring the door to the platform. Drawing all of these is only tested.
+  is the least that would bring the door to the platform. The engine keeps its column, and the
+  ground and the platforms slide by as far as it goes, to within a column, and never the wrong way.
+  Drawing all of these is only tested.
 - **The line** has five stations, which are more than a train's length apart.
 
 The proofs take the game's numbers as given, such as the brake's 6 ticks, a door's 24 and the limit
@@ -68,9 +72,11 @@ on a jolt. Tests check those.
   exact distances and speeds, and reacts within a tick, so it doesn't show how hard a person finds
   the game.
 - **The feel of the train:** the bunching, the rebound and the stopping distances.
+- **That the train comes to rest** just when its brakes beat its pull, at each setting of the levers.
 - **The screens.** Tests read the drawn picture for each kind of door, every platform of a line, the
   ruler, the gauges and the record. The only color that they check is a waiting door's.
-- **The keys** on each screen, the timetable, and starting and quitting on a terminal.
+- **The keys** on each screen and in quick pairs, the timetable, and starting and quitting on a
+  terminal.
 
 Overflow and indexes are checked at run time, and the proofs say nothing of a call that fails such
 a check.
