@@ -1,16 +1,5 @@
 # Notes
 
-## Open questions
-- **Can the train reverse?** SPEC.md names only a throttle and a brake, so it can't. A door that
-  overshoots is missed, unless the slack brings it back.
-- **Who opens a door?** SPEC.md doesn't give the player that job, so a passenger opens their own as
-  soon as they may.
-- **What should a terminal under 80 by 24 do?** The game runs on with no warning, even if the train
-  or the platform is cut off. It could pause and ask for more room instead.
-- **How hard should "Flawless" be?** From a crawl, there's about a second in which to press Space,
-  and the timetable suits a driver who reacts at once. Nobody has tuned either with real players.
-  A slower crawl and a longer allowance would make it easier.
-
 ## What must always hold
 1. A door is open only while its own car is still and its doorway overlaps the platform.
 2. No coupling stretches beyond its slack, and no car runs into the one ahead.
@@ -19,12 +8,16 @@
 5. When a car has stopped, its door is drawn at the platform if and only if it is at the platform.
 6. Tea is spilled only by a jolt, and the record counts just what left the cups.
 7. A good driver can finish any journey on time, with no door missed and no tea spilled.
+8. The journey never moves on while the terminal is too small, nor afterward until the player asks.
+9. Resizing costs nothing: the journey carries on from just where it was.
+10. At every size that can be driven at, the whole train, the clock, the ruler and both levers show.
 
 ## Other rules
 - There are 20 ticks in a second. The brake takes 30 to come fully on, and as many to come off.
 - A coupling has one step of slack, and the buffers' springs act over the inner half of it.
 - The brake works against an open throttle. Light stops the train against Crawl, and Firm against any.
 - The engine never rolls backward, though the cars may.
+- Passengers open their own doors, as soon as they may.
 - A passenger needs their door open for 24 ticks. If their car moves, it shuts and they start again.
 - A door is missed once it would be past the platform even with every coupling at full stretch.
 - A passenger who's carried past shouts until the platform is 20 steps behind. Till then, the shout
@@ -37,4 +30,9 @@
   so that pauses too, and Alt-Q then quits and Alt-R starts again.
 - The record comes up two seconds after the journey ends. In that time, P, Esc or Q brings it at once.
 - After the record, Enter starts the line with the next number. Nothing is saved.
-- A smaller terminal cuts the picture off, from the sky down and from the right.
+- A terminal is too small with under 80 columns or under 20 rows. Down to that size only sky is
+  lost. One that reports no size counts as 80 by 24.
+- While it's too small, the screen only asks for room. Q quits and Ctrl-C interrupts. Any other key,
+  even Ctrl-Z, does nothing, then or later.
+- When there's room again, a journey that was being driven is paused, and one that had ended shows
+  its record. Any other screen comes back as it was.
