@@ -26,6 +26,15 @@ pub fn App.new(line: u32, phase: Phase) -> App {
   App { line, run: Journey.new(route.generate(line)), phase }
 }
 
+// A journey that has ended has nothing to carry on with, so its record comes up instead.
+pub fn App.pause(edit self) {
+  match @phase {
+    :driving => @phase = :paused
+    :ending(_) => @phase = :finished
+    :briefing | :paused | :finished => {}
+  }
+}
+
 pub fn App.tick(edit self) {
   // The journey goes on until everyone is off or missed, however late it is, and no longer.
   claim if (old @phase) is :driving {

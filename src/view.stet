@@ -11,6 +11,10 @@ import ./units
 
 const tick = 1s / units.ticks_per_second
 
+// At this size the picture has lost only sky.
+const min_columns = 80
+const min_rows = 20
+
 const key_style = Style { color: :cyan }
 
 const briefing = """
@@ -29,8 +33,16 @@ const briefing = """
   Harsh starts and stops spill the tea.
   """
 
-// This runs again after every key or timer, so the state only changes inside a handler.
-pub fn show(edit game: App) {
+// This runs again after every key, timer or resize, so the state only changes inside a handler, or
+// in a way that's safe to repeat. It's told the terminal's size because `ui.with_size` gives the
+// last frame's, which would let through a tick that falls due just as the terminal shrinks.
+pub fn show(edit game: App, size: (Int, Int)) {
+  (columns, rows) = size
+  if columns < min_columns or rows < min_rows {
+    game.pause()
+    return ask_for_room(columns, rows)
+  }
+
   draw_journey(game)
   match game.phase {
     :briefing => show_briefing(edit game)
@@ -38,6 +50,21 @@ pub fn show(edit game: App) {
     :driving | :ending(_) => drive(edit game)
     :finished => show_record(edit game)
   }
+}
+
+fn ask_for_room(columns: Int, rows: Int) {
+  // A canvas cuts off what doesn't fit, where a label would end in an ellipsis.
+  ui.canvas((edit frame) => {
+    frame.put(0, 0, "More room, please.", Style {})
+    frame.put(0, 1, "Needs {min_columns} by {min_rows}.", Style {})
+    frame.put(0, 2, "This is {columns} by {rows}.", Style {})
+    frame.put(0, 3, "Q quit", key_style)
+  })
+
+  if is_letter_pressed('q') { ui.quit() }
+
+  // Only Q and Ctrl-C do anything here, and Ctrl-Z suspends the program unless it's taken.
+  _ = ui.is_pressed(:char('z'), mods: :ctrl)
 }
 
 fn draw_journey(game: App) {
@@ -56,9 +83,7 @@ fn drive(edit game: App) {
   work_levers(edit game.controls)
 
   // Q is next to W and A, so it only pauses here, and a slip doesn't throw the journey away.
-  if is_letter_pressed('p') or is_letter_pressed('q') or ui.is_pressed(:escape) {
-    game.phase = if game.phase is :driving { :paused } else { :finished }
-  }
+  if is_letter_pressed('p') or is_letter_pressed('q') or ui.is_pressed(:escape) { game.pause() }
 }
 
 fn work_levers(edit controls: Controls) {

@@ -11,22 +11,29 @@ const down = "\x1b[B"
 const right = "\x1b[C"
 const left = "\x1b[D"
 
-type Player { app: App, session: ui.Session }
+type Player { app: App, session: ui.Session, size: (Int, Int) }
 
-fn Player.new(size: (Int, Int) = (80, 24)) -> Player {
-  var player = Player { app: App.new(1, :driving), session: ui.Session.new(size) }
+fn Player.new(size: (Int, Int) = (80, 24), line: u32 = 1, phase: app.Phase = :driving) -> Player {
+  var player = Player { app: App.new(line, phase), session: ui.Session.new(size), size }
   _ = player.screen()
   player
 }
 
 fn Player.screen(edit self) -> Text {
   edit game = @app
-  frame = @session.render((edit provider) => with ui.View = edit provider { show(edit game) })
+  size = @size
+  frame = @session.render((edit provider) => with ui.View = edit provider { show(edit game, size) })
   frame.text()
 }
 
 fn Player.press(edit self, keys: Str) {
   @session.send_keys(keys)
+  _ = @screen()
+}
+
+fn Player.resize(edit self, size: (Int, Int)) {
+  @size = size
+  @session.resize(size)
   _ = @screen()
 }
 
@@ -375,4 +382,133 @@ test "a short terminal loses only sky" {
   var whole = Player.new(), short = Player.new((80, 20))
   (whole_screen, short_screen) = (whole.screen(), short.screen())
   expect short_screen.lines() == whole_screen.lines()[..1] + whole_screen.lines()[5..]
+}
+
+fn Player.expect_to_see(edit self, texts: [Str]) {
+  screen = @screen()
+  for text in texts { expect screen.contains(text) }
+}
+
+fn request_for_room(size: (Int, Int)) -> Text {
+  "More room, please.\nNeeds 80 by 20.\nThis is {size.0} by {size.1}.\nQ quit"
+}
+
+test "a game that starts too small asks for room, and then shows the briefing" {
+  size = each((60, 24), (79, 20), (80, 19))
+  var player = Player.new(size, 7, :briefing)
+  expect player.screen().trim_end() == request_for_room(size)
+  player.press("\rD ")
+  player.resize((80, 24))
+  player.expect_to_see(["The Smallest Station", "[Shut]", "[Off]", "Due in 35 s"])
+}
+
+test "at 80 by 20 the whole briefing shows, and Enter drives" {
+  var player = Player.new((80, 20), 7, :briefing)
+  player.expect_to_see(briefing.lines())
+  player.expect_to_see(["The Smallest Station", "Enter drive   Q quit"])
+  player.press("\r")
+  expect player.app.phase is :driving
+}
+
+test "the request for room follows each resize, and is cut off where it doesn't fit" {
+  var player = Player.new((60, 24))
+  for size in [(30, 8), (18, 4), (200, 19), (79, 60)] {
+    player.resize(size)
+    expect player.screen().trim_end() == request_for_room(size)
+  }
+
+  player.resize((10, 3))
+  expect player.screen().lines() == ["More room,", "Needs 80 b", "This is 10"]
+  player.resize((1, 1))
+  expect player.screen().lines() == ["M"]
+}
+
+test "a journey that ran out of room is paused, and carries on as if P had paused it" {
+  var player = Player.new(line: 7), paused = Player.new(line: 7)
+  player.press("dd")
+  player.wait(60)
+  player.resize((80, 12))
+  player.press(" R\r")
+  player.wait(60 * 20)
+  player.resize((80, 24))
+  player.wait(5 * 20)
+  player.expect_to_see(["Paused on line 7", "Due in 32 s", "[Half]", "[Off]"])
+  player.press("\r")
+
+  paused.press("dd")
+  paused.wait(60)
+  paused.press("p")
+  paused.press("\r")
+  for _ in 0..100 {
+    player.wait(1)
+    paused.wait(1)
+    player.expect_app(paused.app)
+    expect player.screen() == paused.screen()
+  }
+
+  player.expect_to_see(["Due in 27 s"])
+}
+
+test "a resize that leaves room doesn't pause" {
+  var player = Player.new((120, 40), 7)
+  player.resize((80, 20))
+  player.wait(20)
+  expect player.app.phase is :driving and player.screen().contains("Due in 34 s")
+}
+
+test "a passenger in an open door needs just the ticks that they had left" {
+  var player = player_at(-9, [1, 3])
+  player.wait(10)
+  player.resize((40, 10))
+  player.wait(10 * 20)
+  player.resize((80, 24))
+  player.press("\r")
+  for _ in 10..25 {
+    player.expect_to_see(["Car 1's door is open."])
+    player.wait(1)
+  }
+
+  player.expect_to_see(["✓ Car 1"])
+}
+
+test "running out of room just after the journey ends brings up its record" {
+  var player = player_at(-9, [1])
+  player.wait(30)
+  ended = player.app
+  expect ended.phase is :ending(_)
+  player.resize((40, 10))
+  player.press(each("", "\r"))
+  player.resize((80, 24))
+  player.expect_to_see(["Journey record for line 1", "Flawless."])
+  player.expect_app(App { ..ended, phase: :finished })
+}
+
+test "without room, Q quits and no other key does anything, whichever screen was up" {
+  (phase, phase_after) = each(
+    (app.Phase.briefing, app.Phase.briefing),
+    (:driving, :paused),
+    (:paused, :paused),
+    (:ending(5), :finished),
+    (:finished, :finished),
+  )
+  key = each("q", "Q", "\r", "\x1b", " ", "p", "r", "w", "a", "s", "d", up, down, left, right)
+  var player = player_under_way(phase), untouched = player_under_way(phase_after)
+  player.resize(each((1, 1), (79, 24)))
+  player.press(key)
+  expect player.session.has_quit() == (key is "q" | "Q")
+  if player.session.has_quit() { return }
+
+  player.wait(3)
+  player.resize((80, 24))
+  player.wait(3)
+  player.expect_app(untouched.app)
+  expect player.screen() == untouched.screen()
+}
+
+test "a tick that falls due just as the terminal shrinks doesn't happen" {
+  var player = player_under_way(:driving)
+  before = player.app
+  player.session.advance(tick)
+  player.resize((80, 12))
+  player.expect_app(App { ..before, phase: :paused })
 }
