@@ -70,6 +70,15 @@ test "Esc pauses even if another key comes hard after it" {
   expect main() == 130 and Stdout.out.contains("Paused on line")
 }
 
+const leave_screen = "\x1b[?1049l"
+
+// What an 80 by 24 terminal showed just before the program left it.
+fn last_screen() -> Text {
+  var pane = tui.Pane.new(80, 24, 0)
+  _ = pane.push(Stdout.out.cut_bytes(leave_screen).0)
+  pane.frame(0).text()
+}
+
 // How a session stands at its last frame. `notches` has those that the levers are at.
 data Standing { has_quit: Bool, is_paused: Bool = false, notches: List<Text> = [] }
 
@@ -81,10 +90,7 @@ fn standing_after(first: Str, gap: Duration, second: Str) -> Standing {
   Stdin.after(600ms, "\x03")
   if main() == 0 { return Standing { has_quit: true } }
 
-  leave_screen = "\x1b[?1049l"
-  var pane = tui.Pane.new(80, 24, 0)
-  _ = pane.push(Stdout.out.cut_bytes(leave_screen).0)
-  screen = pane.frame(0).text()
+  screen = last_screen()
   notches = screen.words().filter(word => word.starts_with("[")).map(word => copy word)
   expect notches.size == 2
   Standing { has_quit: false, is_paused: screen.contains("Paused"), notches }
@@ -98,4 +104,65 @@ test "any two keys do the same, however close together they come" {
   (first, second) = (each(keys), each(keys))
   apart = standing_after(first, 200ms, second)
   for gap in [0ms, 30ms] { expect standing_after(first, gap, second) == apart }
+}
+
+fn resize_after(time: Duration, columns: Int, rows: Int) {
+  Terminal.after(time, columns, rows)
+  Signals.after(time, :winch)
+}
+
+test "Q and Ctrl-C end the program even at 1 by 1, and the terminal is put back" {
+  run_as_written()
+  (key, status) = each(("q", 0), ("Q", 0), ("\x03", 130))
+  resize_after(1s, 1, 1)
+  Stdin.after(2s, key)
+  expect main() == status and Terminal.mode is :normal and Stdout.out.contains(leave_screen)
+}
+
+test "the request for room gives the terminal's present size" {
+  run_as_written()
+  (Terminal.columns, Terminal.rows) = (60, 24)
+  resize_after(1s, 30, 8)
+  Stdin.after(2s, "q")
+  expect main() == 0
+  expect last_screen().trim_end() == "More room, please.\nNeeds 80 by 20.\nThis is 30 by 8.\nQ quit"
+}
+
+test "a terminal that reports no size can be played on" {
+  run_as_written()
+  (Terminal.columns, Terminal.rows) = (0, 0)
+  Env.arguments = ["--line", "7"]
+  Stdin.after(1s, "\rdd")
+  Stdin.after(4500ms, "\x03")
+  expect main() == 130 and last_screen().contains("Due in 32 s")
+}
+
+test "Ctrl-Z leaves the screen only if there's room" {
+  run_as_written()
+  Terminal.rows = each(19, 20)
+  Stdin.after(1s, "\x1a")
+  Stdin.after(2s, "q")
+  expect main() == 0
+  expect Stdout.out.utf8_lossy().count(leave_screen) == if Terminal.rows == 20 { 2 } else { 1 }
+}
+
+fn expect_paused_a_second_down_line_7() {
+  screen = last_screen()
+  for text in ["Paused on line 7", "Due in 34 s", "[Half]", "[Off]"] {
+    expect screen.contains(text)
+  }
+}
+
+test "the game is held even before the signal of a resize arrives" {
+  run_as_written()
+  Env.arguments = ["--line", "7"]
+  Stdin.after(500ms, "\rdd")
+  if each(false, true) { Stdin.after(1900ms, "p") }
+  Terminal.after(2010ms, 80, 12)
+  Stdin.after(2020ms, each("x", "\r", "d", "a", "p", "r", " ", "\x1b[C"))
+  Signals.after(4s, :winch)
+  resize_after(5s, 80, 24)
+  Stdin.after(7s, "\x03")
+  expect main() == 130
+  expect_paused_a_second_down_line_7()
 }

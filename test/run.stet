@@ -1,6 +1,6 @@
 // Types into the built program, PROGRAM, on a terminal of its own, and checks what it draws.
 //
-// Keep this to starting, a key or two and quitting. Test whole screens with a ui.Session.
+// Keep this to starting, a key or two, a resize and quitting. Test whole screens with a ui.Session.
 import exec
 import net
 import settings
@@ -13,6 +13,11 @@ fn wait_for(terminal: net.Conn, edit screen: tui.Pane, text: Str) {
     output = tasks.limit_waits(10s, () => terminal.next()) catch _ { none }
     _ = screen.push(output else panic("it didn't show {text}, but {screen.frame(0).text()}"))
   }
+}
+
+fn resize(terminal: net.Conn, edit screen: tui.Pane, columns: tui.Dimension, rows: tui.Dimension) {
+  screen.resize(columns, rows)
+  :done = Exec.resize(terminal, rows, columns) else panic("its terminal can't be resized")
 }
 
 fn main() {
@@ -32,6 +37,12 @@ fn main() {
   terminal.add("\r\x1b[C".bytes)
   wait_for(terminal, edit screen, "[Crawl]")
   wait_for(terminal, edit screen, "1.4 steps a second")
+  resize(terminal, edit screen, 80, 12)
+  wait_for(terminal, edit screen, "This is 80 by 12.")
+  resize(terminal, edit screen, 80, 24)
+  wait_for(terminal, edit screen, "Paused on line")
+  terminal.add("\r".bytes)
+  wait_for(terminal, edit screen, "steps to go")
   terminal.add("q".bytes)
   wait_for(terminal, edit screen, "Paused on line")
   terminal.add("q".bytes)
