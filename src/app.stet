@@ -20,6 +20,8 @@ pub data App {
   run: Journey,
   controls: Controls = Controls {},
   phase: Phase,
+  // Whether the terminal is too small, or was a moment ago.
+  was_cramped: Bool = false,
 }
 
 pub fn App.new(line: u32, phase: Phase) -> App {

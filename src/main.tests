@@ -166,3 +166,28 @@ test "the game is held even before the signal of a resize arrives" {
   expect main() == 130
   expect_paused_a_second_down_line_7()
 }
+
+// Drives line 7 on Half for a second and a half, and then has no room until 4 s from the start.
+fn drive_out_of_room() {
+  Env.arguments = ["--line", "7"]
+  Stdin.after(500ms, "\rdd")
+  resize_after(2s, 80, 12)
+  resize_after(4s, 80, 24)
+}
+
+test "a key that's pressed just before there's room again does nothing" {
+  run_as_written()
+  drive_out_of_room()
+  Stdin.after(4s - each(1ms, 30ms, 49ms, 1s), each("\r", "p", "r", "\x1b", "\x1b\x1b", "\x1b]"))
+  Stdin.after(6s, "\x03")
+  expect main() == 130
+  expect_paused_a_second_down_line_7()
+}
+
+test "a key that's pressed just after the pause screen comes up carries on" {
+  run_as_written()
+  drive_out_of_room()
+  Stdin.after(4s + 20ms, each("\r", "p", "\x1b"))
+  Stdin.after(6s, "\x03")
+  expect main() == 130 and last_screen().contains("Due in 32 s")
+}

@@ -15,6 +15,9 @@ const tick = 1s / units.ticks_per_second
 const min_columns = 80
 const min_rows = 20
 
+// Esc is reported 50 ms late, in case it's the start of an arrow key. This allows a little more.
+const escape_delay = 60ms
+
 const key_style = Style { color: :cyan }
 
 const briefing = """
@@ -40,9 +43,11 @@ pub fn show(edit game: App, size: (Int, Int)) {
   (columns, rows) = size
   if columns < min_columns or rows < min_rows {
     game.pause()
+    game.was_cramped = true
     return ask_for_room(columns, rows)
   }
 
+  if game.was_cramped { drop_late_escape(edit game) }
   draw_journey(game)
   match game.phase {
     :briefing => show_briefing(edit game)
@@ -65,6 +70,12 @@ fn ask_for_room(columns: Int, rows: Int) {
 
   // Only Q and Ctrl-C do anything here, and Ctrl-Z suspends the program unless it's taken.
   _ = ui.is_pressed(:char('z'), mods: :ctrl)
+}
+
+// An Esc that was pressed just before there was room again would otherwise end the pause.
+fn drop_late_escape(edit game: App) {
+  ui.intercept_keys(event => event is :key(:escape, _))
+  if ui.after("late escape", escape_delay) { game.was_cramped = false }
 }
 
 fn draw_journey(game: App) {
