@@ -364,7 +364,7 @@ test "all down a line, each door opens over a platform that has its station's na
 }
 
 test "the whole record is on the screen" {
-  var player = Player.new()
+  var player = Player.new((80, each(24, 20)))
   player.press("ddd")
   while player.app.phase is not :finished { player.app.tick() }
   screen = player.screen()
@@ -511,4 +511,50 @@ test "a tick that falls due just as the terminal shrinks doesn't happen" {
   player.session.advance(tick)
   player.resize((80, 12))
   player.expect_app(App { ..before, phase: :paused })
+}
+
+type Columns = Int where 1 <= it <= 160
+type Rows = Int where 1 <= it <= 50
+
+test "resizing never changes how a journey goes" (moves: List<(u8, u8, Columns, Rows)>) {
+  set_time_limit(120s)
+  keys = ["d", "d", "a", "s", "w", " "]
+  var player = player_at(-9, [1, 2, 3, 4]), steady = player_at(-9, [1, 2, 3, 4])
+  for (key, ticks, columns, rows) in moves.first_items(12) {
+    player.press(keys[key % keys.size])
+    steady.press(keys[key % keys.size])
+    player.wait(ticks % 8)
+    for _ in 0..ticks % 8 { steady.app.tick() }
+    if steady.app.phase is not :driving { break }
+
+    player.resize((columns, rows))
+    if columns < 80 or rows < 20 {
+      player.press(keys[ticks % keys.size])
+      player.wait(2)
+      player.resize((80, 20))
+      player.wait(2)
+      player.press("\r")
+    }
+
+    player.expect_app(steady.app)
+  }
+
+  player.expect_app(steady.app)
+}
+
+test "any size with room shows the whole train, the clock, the ruler and both levers" {
+  var player = Player.new((each(80, 81, 133, 1000), each(20, 21, 24, 100)), 7)
+
+  // The train is longest when all four couplings are taut.
+  player.press("dd")
+  for _ in 0..200 { player.app.tick() }
+  screen = player.screen()
+  expect screen.count("▀───▀") == 4
+  expect screen.count("▗▄▄▄▄▄▄▄▄▖") == 4 and screen.contains("█░░█▄▟▄██▖")
+  expect ["◐", "◓", "◑", "◒"].sum(wheel => screen.count(wheel)) == 12
+  player.expect_to_see(["Due in 25 s", "steps a second"])
+  player.expect_to_see(["Approach ☺·········50········40········30········20········10········█"])
+  levers = screen.replace("[", " ").replace("]", " ")
+  expect levers.contains("Throttle  Shut     Crawl    Half     Full")
+  expect levers.contains("Brake     Off      Light    Firm     Full")
 }
