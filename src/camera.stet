@@ -1,5 +1,5 @@
 // Which column of the screen shows each place on the line.
-import ./consist { Car, Vehicle, engine }
+import ./consist { Car, Vehicle, engine, vehicle_length }
 import ./door { Platform }
 import ./train { Train }
 import ./units { step }
@@ -54,6 +54,11 @@ pub proof fn stopped_doors_are_shown_truly(train: Train, car: Car, platform: Pla
 // However the train is stretched, no door is off the side of the picture.
 pub proof fn every_door_is_in_view(train: Train, car: Car) {
   claim 0 <= Camera.following(train).doorway_column(train, car) < nose_column
+}
+
+// Nor is either end of any vehicle, even in the narrowest terminal that the game can be played in.
+pub proof fn the_whole_train_is_in_view(train: Train, vehicle: Vehicle) {
+  claim vehicle_length / column <= Camera.following(train).front_column(train, vehicle) <= 80
 }
 
 // Whatever its speed does, the engine is never seen to lurch backward. The ground slides by as far

@@ -1,7 +1,7 @@
 // What the screen shows, and what each key does.
 import extra/term_ui as ui
 import extra/tui { Style }
-import ./app { App }
+import ./app { App, Phase }
 import ./cab
 import ./record
 import ./scene
@@ -40,6 +40,33 @@ const briefing = """
 // in a way that's safe to repeat. It's told the terminal's size because `ui.with_size` gives the
 // last frame's, which would let through a tick that falls due just as the terminal shrinks.
 pub fn show(edit game: App, size: (Int, Int)) {
+  // Without room, the journey and the levers stay just as they were, and nothing is left running.
+  spec has_room = size.0 >= 80 and size.1 >= 20
+  spec before = old game
+  claim if not has_room {
+    identical(game.run, before.run)
+      and game.controls == before.controls
+      and game.line == before.line
+  }
+
+  claim if not has_room {
+    game.phase == match before.phase {
+      :driving => Phase.paused
+      :ending(_) => Phase.finished
+      else => before.phase
+    }
+  }
+
+  // At any size, a game that has stopped stays as it is until a key is pressed.
+  claim if before.phase is :briefing | :paused | :finished {
+    ui.is_pressed returned true or identical(game, App { ..before, was_cramped: game.was_cramped })
+  }
+
+  // With room, only a key pauses it.
+  claim if has_room and before.phase is :driving and game.phase is :paused {
+    ui.is_pressed returned true
+  }
+
   (columns, rows) = size
   if columns < min_columns or rows < min_rows {
     game.pause()
