@@ -33,6 +33,7 @@
 - A terminal is too small with under 80 columns or under 20 rows. Down to that size only sky is
   lost. One that reports no size counts as 80 by 24.
 - While it's too small, the screen only asks for room. Q quits and Ctrl-C interrupts. Any other key,
-  even Ctrl-Z, does nothing, then or later.
+  even Ctrl-Z, does nothing, then or later. Keys count again once the screen has come back, and Esc
+  a hundredth of a second after that.
 - When there's room again, a journey that was being driven is paused, and one that had ended shows
   its record. Any other screen comes back as it was.

@@ -18,7 +18,8 @@ A journey has five stations and nine passengers, and takes about three minutes. 
 record of lateness, missed doors and spilled tea.
 
 ## Playing
-It's laid out for a UTF-8 terminal of 80 by 24 or more.
+It needs a UTF-8 terminal of at least 80 by 20. In a smaller one it stops and asks for room, and
+the journey stays paused until you carry on.
 
     stet build
     tmp/main             # a new line
@@ -56,10 +57,15 @@ These hold however the train is driven.
   is "Flawless" just when there are none of either, and no tea was spilled. The other verdicts and
   the printing of the figures are only tested.
 - **The picture.** The columns worked out for a stopped car's door overlap the platform's just when
-  the two really overlap, and no door's are off the side of an 80-column screen. The distance to go
-  is the least that would bring the door to the platform. The engine keeps its column, and the
-  ground and the platforms slide by as far as it goes, to within a column, and never the wrong way.
-  Drawing all of these is only tested.
+  the two really overlap, and no door's or vehicle's are off the side of an 80-column screen. The
+  distance to go is the least that would bring the door to the platform. The engine keeps its
+  column, and the ground and the platforms slide by as far as it goes, to within a column, and never
+  the wrong way. Drawing all of these is only tested.
+- **A small terminal.** Under 80 columns or 20 rows, nothing about the journey or the levers
+  changes, whatever is pressed. A journey that was being driven is paused, and one that had ended
+  goes to its record. No other size pauses it. The briefing, a pause and the record stay as they are
+  until a key is pressed. Reading the terminal's size is only tested, and so is that a key pressed
+  without room does nothing later.
 - **The line** has five stations, which are more than a train's length apart.
 
 The proofs take the game's numbers as given, such as the brake's 6 ticks, a door's 24 and the limit
@@ -74,9 +80,11 @@ on a jolt. Tests check those.
 - **The feel of the train:** the bunching, the rebound and the stopping distances.
 - **That the train comes to rest** just when its brakes beat its pull, at each setting of the levers.
 - **The screens.** Tests read the drawn picture for each kind of door, every platform of a line, the
-  ruler, the gauges and the record. The only color that they check is a waiting door's.
-- **The keys** on each screen and in quick pairs, the timetable, and starting and quitting on a
-  terminal.
+  ruler, the gauges, the record and the request for room. They find the whole train, the clock, the
+  ruler and both levers at 16 sizes from 80 by 20 up. The only color that they check is a waiting
+  door's.
+- **The keys** on each screen and in quick pairs, the timetable, and starting, resizing and quitting
+  on a terminal.
 
 Overflow and indexes are checked at run time, and the proofs say nothing of a call that fails such
 a check.
