@@ -1,6 +1,12 @@
 # Notes
 
+## Open questions
+- Should Light still stop the train against Crawl, and Firm against Full, on a steep fall? With the
+  figures given for slopes they don't, and it takes one more notch. For now the figures stand, as
+  rule 12 only asks for a stop with the throttle shut.
+
 ## What must always hold
+These hold on level lines and hill lines alike.
 1. A door is open only while its own car is still and its doorway overlaps the platform.
 2. No coupling stretches beyond its slack, and no car runs into the one ahead.
 3. The brake reaches the cars one after another, a fixed number of ticks apart.
@@ -11,11 +17,15 @@
 8. The journey never moves on while the terminal is too small, nor afterward until the player asks.
 9. Resizing costs nothing: the journey carries on from just where it was.
 10. At every size that can be driven at, the whole train, the clock, the ruler and both levers show.
+11. Each vehicle feels just the slope under its middle, and that's the one the screen shows for it.
+12. With the throttle shut, any notch of the brake brings the train to rest on any slope, and holds
+    it there.
 
 ## Other rules
 - There are 20 ticks in a second. The brake takes 30 to come fully on, and as many to come off.
 - A coupling has one step of slack, and the buffers' springs act over the inner half of it.
 - The brake works against an open throttle. Light stops the train against Crawl, and Firm against any.
+  On a steep fall, it takes Firm against Crawl, and Full against Full.
 - The engine never rolls backward, though the cars may.
 - Passengers open their own doors, as soon as they may.
 - A passenger needs their door open for 24 ticks. If their car moves, it shuts and they start again.
@@ -26,6 +36,10 @@
   passenger is off or missed. Neither lateness nor time in hand carries over. Part seconds are dropped.
 - Each car has a cup of 8 spoons of tea, which is topped up after each station.
 - A second late is 1 demerit, a spoon of tea 1, and a missed door 30.
+- A hill line has no post where level track meets a level station's stretch, as nothing changes.
+- The ruler's marker hides the whole of a number that it's on.
+- A puff of smoke hides the scenery for a column on each side. Signs and their posts stand in front
+  of the smoke, so that they can always be read.
 - Esc counts however soon another key follows. A terminal sends Alt and a letter in the same way,
   so that pauses too, and Alt-Q then quits and Alt-R starts again.
 - The record comes up two seconds after the journey ends. In that time, P, Esc or Q brings it at once.
