@@ -52,7 +52,6 @@ fn draw_ruler(edit frame: Frame, alignment: Alignment) {
   platform_column = ruler_start + ruler_steps
   frame.put(1, 0, "Approach", muted)
   frame.put(ruler_start, 0, "·".repeat(ruler_steps), muted)
-  for steps in 10..ruler_steps by 10 { frame.put(platform_column - steps, 0, "{steps}", muted) }
   frame.put(platform_column, 0, "█", Style {})
 
   // A door that's further off than the ruler is long waits at its start.
@@ -60,6 +59,12 @@ fn draw_ruler(edit frame: Frame, alignment: Alignment) {
     :short(distance) => platform_column - min(distance.ceil_div(step), ruler_steps)
     :beside => platform_column
     :past(distance) => platform_column + distance.ceil_div(step)
+  }
+
+  for steps in 10..ruler_steps by 10 {
+    (number, left) = ("{steps}", platform_column - steps)
+    is_under_marker = left <= column < left + number.size
+    if not is_under_marker { frame.put(left, 0, number, muted) }
   }
 
   frame.put(column, 0, "☺", Style { color: :yellow, bold: true })

@@ -35,6 +35,20 @@ test "the marker comes to each of the ruler's numbers with that many steps to go
   expect column_of("☺", ruler(:short(steps * step))) == column_of("{steps}", ruler(:beside))
 }
 
+test ruler {
+  :short(61 * step / 2) => " Approach ··········50········40·······☺30········20········10········█"
+  :short(59 * step / 2) => " Approach ··········50········40········☺·········20········10········█"
+  :short(57 * step / 2) => " Approach ··········50········40·········☺········20········10········█"
+  :short(55 * step / 2) => " Approach ··········50········40········30☺·······20········10········█"
+}
+
+test "the marker never leaves half a number, and hides none that it isn't on" {
+  steps = each(1..=61)
+  shown = ruler(:short(steps * step)).replace("·", " ").replace("☺", " ")
+  expect shown.words().filter_map(word => word.to_int())
+    == [50, 40, 30, 20, 10].filter(number => number != steps and number != steps + 1)
+}
+
 fn approach(run: Journey) -> List<Text> {
   var frame = Frame.new((80, approach_rows))
   draw_approach(edit frame, run)
