@@ -84,15 +84,32 @@ fn draw_track(edit frame: Frame, view: Camera) {
   }
 }
 
+data Puff { column: Int, height: Int, art: Text }
+
 // The puffs hang in the air as the engine leaves them behind, and more throttle makes more.
-fn draw_smoke(edit frame: Frame, view: Camera, throttle: Throttle) {
+fn smoke(view: Camera, throttle: Throttle) -> List<Puff> {
   chimney = camera.nose_column - 3
-  put(edit frame, chimney, roof_height + 1, if throttle is :shut { "°" } else { "o" }, Style {})
+  wisp = if throttle is :shut { "°" } else { "o" }
+  var puffs: List<Puff> = [Puff { column: chimney, height: roof_height + 1, art: wisp }]
   for behind in 1..8 * Int(throttle) {
     if (chimney - behind - view.column_of(0)).floor_mod(4) != 0 { continue }
 
-    puff = if behind < 5 { "O" } else if behind < 14 { "()" } else { "(  )" }
-    put(edit frame, chimney - behind, roof_height + 2 + behind.isqrt() / 2, puff, Style {})
+    art = if behind < 5 { "O" } else if behind < 14 { "()" } else { "(  )" }
+    puffs.push(Puff { column: chimney - behind, height: roof_height + 2 + behind.isqrt() / 2, art })
+  }
+
+  puffs
+}
+
+// Each puff has clear air on both sides. That's all drawn first, as the largest puffs touch.
+fn draw_smoke(edit frame: Frame, view: Camera, throttle: Throttle) {
+  puffs = smoke(view, throttle)
+  for puff in puffs {
+    put(edit frame, puff.column - 1, puff.height, " ".repeat(puff.art.char_count() + 2), Style {})
+  }
+
+  for puff in puffs {
+    put(edit frame, puff.column, puff.height, puff.art, Style {})
   }
 }
 

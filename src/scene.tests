@@ -4,9 +4,9 @@ import ./train { Controls }
 
 type Picture { rows: List<List<Char>> }
 
-fn Picture.of(run: Journey) -> Picture {
+fn Picture.of(run: Journey, throttle: Throttle = :shut) -> Picture {
   var frame = Frame.new((80, 14))
-  draw(edit frame, run, :shut)
+  draw(edit frame, run, throttle)
   Picture { rows: frame.text().lines().map(line => line.pad_end(80).char_list()) }
 }
 
@@ -169,4 +169,20 @@ test "a waiting passenger's door is yellow, which no other door is" {
   draw(edit frame, Journey.new([halt(70, [2])]), :shut)
   yellow = frame.runs()[12 - 3].filter(run => run.style.color is :yellow)
   expect yellow.map(run => run.text) == ["▓▓"]
+}
+
+test "each puff of smoke is whole, and no scenery touches it" {
+  throttle = each(Throttle.all)
+  var run = Journey.new([])
+  for _ in 0..600 {
+    run.tick(Controls { throttle: :full })
+    picture = Picture.of(run, throttle)
+    puffs = smoke(Camera.following(run.train), throttle)
+    expect puffs.size >= max(2 * Int(throttle), 1)
+    for puff in puffs {
+      (row, end) = (picture.row(puff.height), puff.column + puff.art.char_count())
+      expect row[puff.column..end] == puff.art.char_list()
+      expect row[puff.column - 1] is ' ' | ')' and row[end] is ' ' | '('
+    }
+  }
 }
