@@ -3,7 +3,21 @@
 import ./consist { Car }
 import ./door { Platform }
 import ./route { Station }
+import ./track { Section, Slope, Track }
 
 pub fn halt(steps_along: Int, cars: List<Car>) -> Station {
   Station { name: "Halt", platform: Platform { steps_along }, cars, seconds_allowed: 10 }
 }
+
+// One slope as far as this many steps along, and another from there on.
+pub fn changing_at(steps: Int, before: Slope, beyond: Slope) -> Track {
+  far = 1_000_000_000
+  Track {
+    sections: [
+      Section { start: -far, end: steps, slope: before },
+      Section { start: steps, end: far, slope: beyond },
+    ],
+  }
+}
+
+pub fn endless(slope: Slope) -> Track { changing_at(0, slope, slope) }

@@ -2,6 +2,7 @@
 // through the buffers and the couplings.
 import ./brake { Brake, Handle }
 import ./consist { Car, Vehicle, bunched_pitch, car_count, engine, slack, vehicle_count, weight }
+import ./track { Slope, Track }
 
 // The engine gains `pull` in speed at each tick, until it reaches `top_speed`.
 pub table Throttle | label: Str | pull: Int | top_speed: Int | wider: Throttle
@@ -44,9 +45,14 @@ const bump_rounds = 8
 
 type PerVehicle = [Int; vehicle_count]
 
-// The most speed that friction can take from each vehicle in a tick.
-type Friction = [Loss; vehicle_count]
+// The most speed that friction can take from each vehicle in a tick, going either way.
+type Friction = [Resistance; vehicle_count]
+data Resistance { forward: Loss = 0, backward: Loss = 0 }
 type Loss = Int where it >= 0
+
+spec fn Resistance.against(self, speed: Int) -> Int {
+  if speed > 0 { @forward } else { @backward }
+}
 
 pub type Train {
   // Where the front of each vehicle is.
@@ -72,6 +78,10 @@ pub fn Train.stretch(self, car: Car) -> Int { @fronts[car - 1] - @fronts[car] - 
 
 pub fn Train.is_still(self, vehicle: Vehicle) -> Bool { @speeds[vehicle] == 0 }
 
+pub fn Train.slope_under(self, vehicle: Vehicle, track: Track) -> Slope {
+  track.slope_at(@fronts[vehicle] - consist.vehicle_length / 2)
+}
+
 // Only a vehicle's own brake contributes to its friction.
 spec fn own_friction(brakes: Brake, vehicle: Vehicle) -> Int {
   rolling_drag + brakes.pressure(vehicle) * consist.brake_grip(vehicle)
@@ -82,10 +92,16 @@ spec fn toward_rest(speed: Int, loss: Int) -> Int {
 }
 
 // A vehicle's speed after a tick in which it feels neither of its neighbors.
-spec fn Train.free_speed(self, throttle: Throttle, brakes: Brake, vehicle: Vehicle) -> Int {
+spec fn Train.free_speed(
+  self,
+  throttle: Throttle,
+  brakes: Brake,
+  track: Track,
+  vehicle: Vehicle,
+) -> Int {
   speed = @speeds[vehicle]
   gain = if vehicle == engine { max(min(throttle.pull, throttle.top_speed - speed), 0) } else { 0 }
-  toward_rest(speed + gain, own_friction(brakes, vehicle))
+  toward_rest(speed + gain + @slope_under(vehicle, track).gain, own_friction(brakes, vehicle))
 }
 
 spec fn Train.are_buffers_clear(self) -> Bool {
@@ -97,15 +113,18 @@ spec fn Train.has_room_for(self, speeds: PerVehicle) -> Bool {
   every car in 1..=car_count { 0 <= @stretch(car) + speeds[car - 1] - speeds[car] <= slack }
 }
 
-// No buffer is pressed in, and a tick at the free speeds takes no coupling past either end.
-spec fn Train.runs_freely(self, throttle: Throttle, brakes: Brake) -> Bool {
-  @are_buffers_clear() and every car in 1..=car_count {
-    parting = @free_speed(throttle, brakes, car - 1) - @free_speed(throttle, brakes, car)
-    0 <= @stretch(car) + parting <= slack
-  }
+// No buffer is pressed in, and a tick at the free speeds takes no coupling past either end, nor the
+// engine backward down a climb.
+spec fn Train.runs_freely(self, throttle: Throttle, brakes: Brake, track: Track) -> Bool {
+  @are_buffers_clear()
+    and @free_speed(throttle, brakes, track, engine) >= 0
+    and every car in 1..=car_count {
+      ahead = @free_speed(throttle, brakes, track, car - 1)
+      0 <= @stretch(car) + ahead - @free_speed(throttle, brakes, track, car) <= slack
+    }
 }
 
-pub fn Train.tick(edit self, controls: Controls) {
+pub fn Train.tick(edit self, controls: Controls, track: Track = Track {}) {
   // A vehicle counts as still exactly when it hasn't moved.
   claim every vehicle: Vehicle {
     @is_still(vehicle) == (@fronts[vehicle] == (old @fronts)[vehicle])
@@ -119,11 +138,11 @@ pub fn Train.tick(edit self, controls: Controls) {
   claim @fronts[engine] >= (old @fronts)[engine]
   claim @brake.follows(old @brake, controls.handle)
 
-  // When the vehicles don't feel each other, only the engine is pulled, and each is slowed by just
-  // the pressure that it now has.
-  claim if (old self).runs_freely(controls.throttle, @brake) {
+  // When the vehicles don't feel each other, only the engine is pulled, and each feels just the
+  // slope under it and the pressure that it now has.
+  claim if (old self).runs_freely(controls.throttle, @brake, track) {
     every vehicle: Vehicle {
-      @speeds[vehicle] == (old self).free_speed(controls.throttle, @brake, vehicle)
+      @speeds[vehicle] == (old self).free_speed(controls.throttle, @brake, track, vehicle)
     }
   }
 
@@ -131,12 +150,15 @@ pub fn Train.tick(edit self, controls: Controls) {
 
   var speeds = @speeds, friction_left = @friction()
   pull(edit speeds[engine], controls.throttle)
+  @feel_slopes(edit speeds, edit friction_left, track)
   @push_buffers(edit speeds)
   slow_down(edit speeds, edit friction_left)
   spec unbumped = speeds
   for _ in 0..bump_rounds {
     invariant if @has_room_for(unbumped) { speeds == unbumped }
-    invariant every vehicle: Vehicle { speeds[vehicle] == 0 or friction_left[vehicle] == 0 }
+    invariant every vehicle: Vehicle {
+      speeds[vehicle] == 0 or friction_left[vehicle].against(speeds[vehicle]) == 0
+    }
 
     // A vehicle that its brake has stopped has friction to spare, with which it resists a bump.
     @bump(edit speeds)
@@ -153,6 +175,18 @@ fn pull(edit speed: Int, throttle: Throttle) {
   if speed < throttle.top_speed { speed = min(speed + throttle.pull, throttle.top_speed) }
 }
 
+// The part of a slope that friction holds makes a vehicle easier to move downhill, and harder to
+// move uphill. If it only used friction up, a train that should stall on a climb would creep on.
+fn Train.feel_slopes(self, edit speeds: PerVehicle, edit friction: Friction, track: Track) {
+  for vehicle, edit resistance in friction {
+    gain = @slope_under(vehicle, track).gain
+    held = gain.clamp(-resistance.backward, resistance.forward)
+    speeds[vehicle] += gain - held
+    resistance.forward -= held
+    resistance.backward += held
+  }
+}
+
 fn Train.push_buffers(self, edit speeds: PerVehicle) {
   claim if @are_buffers_clear() { speeds == old speeds }
 
@@ -164,11 +198,15 @@ fn Train.push_buffers(self, edit speeds: PerVehicle) {
 }
 
 fn Train.friction(self) -> Friction {
-  claim every vehicle: Vehicle { result[vehicle] == own_friction(@brake, vehicle) }
+  claim every vehicle: Vehicle {
+    own = own_friction(@brake, vehicle)
+    result[vehicle].forward == own and result[vehicle].backward == own
+  }
 
-  var friction: Friction = [0; vehicle_count]
+  var friction: Friction = [Resistance {}; vehicle_count]
   for vehicle in 0..vehicle_count {
-    friction[vehicle] = rolling_drag + @brake.pressure(vehicle) * consist.brake_grip(vehicle)
+    loss = rolling_drag + @brake.pressure(vehicle) * consist.brake_grip(vehicle)
+    friction[vehicle] = Resistance { forward: loss, backward: loss }
   }
 
   friction
@@ -177,15 +215,18 @@ fn Train.friction(self) -> Friction {
 // Friction can stop a vehicle, but never turns it round. It's used up by the speed that it takes.
 fn slow_down(edit speeds: PerVehicle, edit friction: Friction) {
   claim every vehicle: Vehicle {
-    (speed, available) = ((old speeds)[vehicle], (old friction)[vehicle])
-    speeds[vehicle] == toward_rest(speed, available)
-      and friction[vehicle] == max(available - max(speed, -speed), 0)
+    (speed, had) = ((old speeds)[vehicle], (old friction)[vehicle])
+    taken = min(max(speed, -speed), had.against(speed))
+    speeds[vehicle] == toward_rest(speed, had.against(speed))
+      and friction[vehicle].forward == max(had.forward - taken, 0)
+      and friction[vehicle].backward == max(had.backward - taken, 0)
   }
 
-  for vehicle in 0..vehicle_count {
-    loss = speeds[vehicle].clamp(-friction[vehicle], friction[vehicle])
+  for vehicle, edit resistance in friction {
+    loss = speeds[vehicle].clamp(-resistance.backward, resistance.forward)
     speeds[vehicle] -= loss
-    friction[vehicle] -= loss.abs()
+    resistance.forward = max(resistance.forward - loss.abs(), 0)
+    resistance.backward = max(resistance.backward - loss.abs(), 0)
   }
 }
 

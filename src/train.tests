@@ -1,7 +1,8 @@
+import ./fixtures { changing_at, endless }
 import ./units
 
-fn Train.run(edit self, controls: Controls, ticks: Int) {
-  for _ in 0..ticks { @tick(controls) }
+fn Train.run(edit self, controls: Controls, ticks: Int, track: Track = Track {}) {
+  for _ in 0..ticks { @tick(controls, track) }
 }
 
 fn cruising(throttle: Throttle) -> Train {
@@ -132,6 +133,8 @@ test "however it was driven, the train never runs away, and any brake brings it 
 
 const vehicles = List.filled_by(vehicle_count, index => Vehicle(index))
 
+const train_weight = vehicles.sum(vehicle => weight(vehicle))
+
 // The momentum that the whole train loses in a tick while it's moving, by each vehicle's own brake.
 fn Train.resistance(self) -> Int {
   vehicles.sum(vehicle => {
@@ -175,5 +178,124 @@ test "bunched or stretched, a moving train gains just its pull and loses just it
     // Speeds are whole numbers, so the engine can't take up quite all of its buffer's push.
     push = max(buffer_travel - before.stretch(1), 0) / buffer_softness
     expect train.momentum() == before.momentum() + change - push % weight(engine)
+  }
+}
+
+test "from 9 steps a second, Light stops the engine sooner on a climb and later on a fall" {
+  (slope, steps) =
+    each((Slope.steep_climb, 25), (:climb, 29), (:level, 34), (:fall, 40), (:steep_fall, 50))
+  var train = cruising(:full)
+  start = train.fronts[engine]
+  train.run(Controls { handle: :light }, 3000, endless(slope))
+  expect (train.fronts[engine] - start - steps * units.step).abs() <= 2 * units.step
+}
+
+test "the throttle never holds the train back, so a steep fall takes it from 9 to 12 in 10 s" {
+  var train = cruising(:full)
+  train.run(Controls { throttle: each(Throttle.all) }, 200, endless(:steep_fall))
+  expect train.speeds.all(speed => (speed - 12_000).abs() < 50)
+}
+
+test "Light holds the train on a fall, and without it the train rolls away" {
+  (slope, speed_reached) = each((Slope.steep_fall, 3000), (:fall, 1000))
+  track = endless(slope)
+  var train = cruising(each(Throttle.crawl, :half, :full))
+  while not train.is_still(engine) { train.tick(Controls { handle: :full }, track) }
+  train.run(Controls { handle: :full }, each(0, 20, 200), track)
+  train.run(Controls { handle: :light }, 200, track)
+  for _ in 0..1200 {
+    train.tick(Controls { handle: :light }, track)
+    expect train.speeds == [0; vehicle_count]
+  }
+
+  // It's not exact, as the brake is slow to let go, and the buffers push off the cars it still
+  // holds.
+  train.run(Controls {}, 200, track)
+  expect (train.speeds[engine] - speed_reached).abs() < 300
+}
+
+// Each coupling is a quarter of a step from taut, and the middle of one vehicle is just here.
+fn spread_out(vehicle: Vehicle, middle: Int, speed: Int) -> Train {
+  var fronts: PerVehicle = [0; vehicle_count]
+  for other in 0..vehicle_count {
+    fronts[other] = middle + 50_000 + (vehicle - other) * 125_000
+  }
+
+  Train { fronts, speeds: [speed; vehicle_count], brake: Brake.new() }
+}
+
+test "each vehicle feels the slope under its own middle" {
+  (vehicle, middle) = (Vehicle(each(0..vehicle_count)), each(-1, 0))
+  (before, beyond) = (each(Slope.all), each(Slope.all))
+  var train = spread_out(vehicle, middle, 5000)
+  train.tick(Controls {}, changing_at(0, before, beyond))
+
+  // A gain of 0.2 steps a second in a second is 10 in a tick, and the drag takes 5.
+  speeds = [4975, 4985, 4995, 5005, 5015]
+  for other in 0..vehicle_count {
+    is_beyond = other < vehicle or (other == vehicle and middle == 0)
+    expect train.speeds[other] == speeds[Int(if is_beyond { beyond } else { before })]
+  }
+}
+
+test "on a climb the engine stands, and unbraked cars roll back until every coupling is taut" {
+  var train = Train.new()
+  train.run(Controls {}, 600, endless(each(Slope.climb, :steep_climb)))
+  expect train.fronts[engine] == 0 and train.speeds == [0; vehicle_count]
+  for car in 1..=car_count { expect train.stretch(car) == slack }
+}
+
+fn Train.expect_to_stop_and_stay(edit self, handle: Handle, ticks_allowed: Int, track: Track) {
+  @run(Controls { handle }, ticks_allowed, track)
+
+  // The second tick changes nothing at all, so nor will any after it.
+  for _ in 0..2 {
+    @tick(Controls { handle }, track)
+    expect @speeds == [0; vehicle_count]
+  }
+}
+
+test "however it was driven on a slope, any brake brings the train to rest and holds it" (
+  moves: List<(Controls, u8)>,
+  change: u8,
+  before: Slope,
+  beyond: Slope,
+) {
+  track = changing_at(Int(change) - 30, before, beyond)
+  var train = Train.new()
+  for (controls, ticks) in moves { train.run(controls, ticks, track) }
+
+  // Even on a steep fall, Light takes over 40 off the train's speed in a tick.
+  ticks_allowed = 400 + train.speeds[engine] / 40
+  train.expect_to_stop_and_stay(each(Handle.light, :firm, :full), ticks_allowed, track)
+}
+
+test "any brake stops and holds a train that's across any change of slope" {
+  (before, beyond) = (each(Slope.all), each(Slope.all))
+  for throttle in Throttle.all {
+    running = cruising(throttle)
+    for handle in [Handle.light, :firm, :full] {
+      for steps_ahead in -30..50 {
+        var train = copy running
+        change = running.fronts[engine] / units.step + steps_ahead
+        train.expect_to_stop_and_stay(handle, 500, changing_at(change, before, beyond))
+      }
+    }
+  }
+}
+
+test "on a slope, the train comes to rest unless the pull and the slope beat the brakes" {
+  (slope, throttle, handle) = (each(Slope.all), each(Throttle.all), each(Handle.all))
+  var train = cruising(each(Throttle.shut, :crawl, :full))
+  train.run(Controls { throttle, handle }, 20_000, endless(slope))
+  push = throttle.pull * weight(engine) + slope.gain * train_weight
+  if (slope, throttle, handle) is (:climb, :half, :light) {
+    // These all but balance, and the couplings' rattle keeps the train just creeping.
+    expect (push, train.resistance()) == (440, 445)
+    start = train.fronts[engine]
+    train.run(Controls { throttle, handle }, 1200, endless(slope))
+    expect 0 < train.fronts[engine] - start < units.step / 2
+  } else {
+    expect (train.speeds == [0; vehicle_count]) == (push <= train.resistance())
   }
 }
