@@ -5,8 +5,8 @@ import ./door { Platform }
 import ./route { Station }
 import ./track { Section, Slope, Track }
 
-pub fn halt(steps_along: Int, cars: List<Car>) -> Station {
-  Station { name: "Halt", platform: Platform { steps_along }, cars, seconds_allowed: 10 }
+pub fn halt(steps_along: Int, cars: List<Car>, slope: Slope? = none) -> Station {
+  Station { name: "Halt", platform: Platform { steps_along }, cars, seconds_allowed: 10, slope }
 }
 
 // One slope as far as this many steps along, and another from there on.

@@ -3,6 +3,7 @@ import ./consist { Car, car_count, vehicle_count }
 import ./door { Door, is_safe_to_open }
 import ./route { Station }
 import ./tea { Cup }
+import ./track { Track }
 import ./train { Controls, Train }
 import ./units { ticks_per_second }
 
@@ -90,7 +91,12 @@ fn Call.work_doors(edit self, train: Train) {
 
 type Cups = [Cup; car_count]
 
-pub type Journey { pub readonly train: Train, pub readonly calls: List<Call>, cups: Cups }
+pub type Journey {
+  pub readonly track: Track,
+  pub readonly train: Train,
+  pub readonly calls: List<Call>,
+  cups: Cups,
+}
   // A door is open only while its own car is still and its doorway overlaps the platform.
   claim every call in @calls { call.is_safe(@train) }
 
@@ -107,6 +113,7 @@ pub fn Journey.new(stations: [Station]) -> Journey {
   claim every car: Car { result.cup(car).spoons == tea.cupful }
 
   Journey {
+    track: route.lay_track(stations),
     train: Train.new(),
     calls: stations.map(station => Call.new(station)),
     cups: [Cup.new(); car_count],
@@ -176,7 +183,7 @@ pub fn Journey.tick(edit self, controls: Controls) {
 
   next_call = @next_call()
   before = @train
-  @train.tick(controls)
+  @train.tick(controls, @track)
   for edit call in @calls { call.work_doors(@train) }
 
   // Once the journey is over, nothing more goes on its record.

@@ -1,6 +1,7 @@
 import ./brake
 import ./driver
 import ./fixtures { halt }
+import ./track { Slope }
 
 fn Journey.run(edit self, controls: Controls, ticks: Int) {
   for _ in 0..ticks { @tick(controls) }
@@ -171,4 +172,49 @@ test "a splash dies down even if the journey ends during it" {
   expect journey.cups.any(cup => cup.is_splashing())
   journey.run(Controls { throttle: :full }, ticks_per_second)
   expect not journey.cups.any(cup => cup.is_splashing())
+}
+
+// Crawls up to a station, and presses Space at the first tick that leaves its door this far past.
+fn overshot(station: Station, distance: Int) -> Journey {
+  var crawling = Journey.new([station])
+  loop {
+    crawling.tick(Controls { throttle: :crawl })
+    var stopped = copy crawling
+    stopped.run(Controls { handle: :full }, 100)
+    alignment = door.alignment(stopped.train, station.cars[0], station.platform)
+    if alignment is :past(past) and past >= distance { return stopped }
+  }
+}
+
+test "on a steep climb, releasing the brake saves a door that's half a step past" {
+  var journey = overshot(halt(70, [4], :steep_climb), units.step * 9 / 20)
+  stopped = journey.train
+  expect stopped.speeds == [0; vehicle_count] and journey.calls[0].door(4) is :waiting
+  for _ in 0..10 * ticks_per_second {
+    before = journey.train.fronts[4]
+    journey.tick(Controls {})
+    expect journey.train.fronts[consist.engine] == stopped.fronts[consist.engine]
+    if journey.train.fronts[4] != before { expect journey.calls[0].door(4) is :waiting }
+  }
+
+  expect journey.calls[0].door(4) is :alighted and journey.calls[0].spilled == 0
+  rolled_back = stopped.fronts[4] - journey.train.fronts[4]
+  expect (rolled_back - units.step * 11 / 10).abs() < units.step / 10
+  for car in 1..=car_count { expect journey.train.stretch(car) == consist.slack }
+}
+
+test "on either climb, cars that roll back come to rest, so that their doors can open" {
+  var running = Journey.new([halt(1000, [4], each(Slope.climb, :steep_climb))])
+  throttle = each(train.Throttle.crawl, :half, :full)
+  running.run(Controls { throttle }, 1000)
+  for handle in [brake.Handle.light, :firm, :full] {
+    for _ in 0..30 {
+      running.tick(Controls { throttle })
+      var journey = copy running
+      journey.run(Controls { handle }, 300)
+      journey.run(Controls {}, 30 * ticks_per_second)
+      expect journey.train.speeds == [0; vehicle_count]
+      for car in 1..=car_count { expect journey.train.stretch(car) == consist.slack }
+    }
+  }
 }

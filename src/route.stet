@@ -1,7 +1,8 @@
-// The branch line: its stations, who gets off at each, and the timetable.
+// The branch line: its stations, who gets off at each, the timetable and the slopes.
 import random
 import ./consist { Car, bunched_pitch, car_count, slack, vehicle_count }
 import ./door { Platform }
+import ./track { Section, Slope, Track }
 import ./units { step }
 
 pub data Station {
@@ -11,6 +12,8 @@ pub data Station {
   cars: List<Car>,
   // The time allowed, from finishing with the station before to finishing with this one.
   seconds_allowed: Int,
+  // Only a hill line's stations have one.
+  slope: Slope? = none,
 }
 
 // The line gets busier as it goes.
@@ -63,6 +66,37 @@ pub fn generate(seed: u32) -> List<Station> {
   stations
 }
 
+// What a hill line allows at each station, on top of the level line's time.
+const seconds_for_slope = 4
+
+// The same line, with a different slope at each station.
+pub fn generate_hills(seed: u32) -> List<Station> {
+  // This stream is apart from the one that chose the stations, so any line may have any order.
+  var rng = random.stream(seed, 1), stations = generate(seed)
+  slopes = rng.sample(Slope.all, stations.size)
+  for index, edit station in stations {
+    station.slope = slopes[index]
+    station.seconds_allowed += seconds_for_slope
+  }
+
+  stations
+}
+
+// A station's slope goes on for this many steps past the start of its platform.
+const slope_overrun = 30
+
+// The first slope begins as if there were a platform at the engine's nose.
+pub fn lay_track(stations: [Station]) -> Track {
+  var sections = List<Section>(), start = slope_overrun
+  for station in stations {
+    end = station.platform.steps_along + slope_overrun
+    if station.slope is some(slope) { sections.push(Section { start, end, slope }) }
+    start = end
+  }
+
+  Track { sections }
+}
+
 test "a line has five different stations in order, and nine passengers" (seed: u32) {
   stations = generate(seed)
   expect Set.of(stations.map(station => station.name)).size == 5
@@ -85,5 +119,40 @@ test "line 7 stays the same" {
     ("Stamp End", 300, [3, 4], 36),
     ("Barely-on-Sea", 446, [3, 4], 43),
     ("Great Smidgen", 561, [1, 2, 3], 46),
+  ]
+}
+
+test "a hill line is the level line with 4 more seconds and a slope at each station" (seed: u32) {
+  hills = generate_hills(seed)
+  expect Set.of(hills.filter_map(station => station.slope)).size == 5
+  expect generate(seed) == hills.map(station => {
+    Station { ..station, seconds_allowed: station.seconds_allowed - 4, slope: none }
+  })
+
+  expect lay_track(generate(seed)).sections.is_empty()
+}
+
+test "the slopes can come in any of their 120 orders" {
+  orders =
+    List.filled_by(2000, seed => generate_hills(u32(seed)).filter_map(station => station.slope))
+  expect Set.of(orders).size == 120
+}
+
+test "hill line 7 stays the same" {
+  stations = generate_hills(7)
+  expect stations.map(station => (station.name, station.seconds_allowed)) == [
+    ("Narrowly", 39),
+    ("Thimble Green", 31),
+    ("Stamp End", 40),
+    ("Barely-on-Sea", 47),
+    ("Great Smidgen", 50),
+  ]
+
+  expect lay_track(stations).sections == [
+    Section { start: 30, end: 170, slope: :fall },
+    Section { start: 170, end: 248, slope: :steep_climb },
+    Section { start: 248, end: 330, slope: :climb },
+    Section { start: 330, end: 476, slope: :level },
+    Section { start: 476, end: 591, slope: :steep_fall },
   ]
 }
