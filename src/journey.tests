@@ -1,21 +1,11 @@
 import ./brake
-import ./driver
+import ./driver { driven_well }
 import ./fixtures { halt }
+import ./legs
 import ./track { Slope }
 
 fn Journey.run(edit self, controls: Controls, ticks: Int) {
   for _ in 0..ticks { @tick(controls) }
-}
-
-fn driven_well(stations: [Station]) -> Journey {
-  var journey = Journey.new(stations), controls = Controls {}
-  for _ in 0..600 * ticks_per_second {
-    if journey.next_call() is none { break }
-    controls = driver.choose_controls(journey, controls)
-    journey.tick(controls)
-  }
-
-  journey
 }
 
 test "each passenger at a platform needs a stop of their own" {
@@ -49,45 +39,36 @@ test "a careful driver sets everyone down on time, and spills nothing" (seed: u3
   expect journey.calls.all(call => call.spilled == 0)
 }
 
-// A leg is all that a station's allowance depends on: the last door at the station before, the
-// length of the run and this station's doors.
-data Leg { last_car: Int, run: Int, cars: List<Car> }
-
-fn legs(stations: [Station]) -> List<Leg> {
-  var found = List<Leg>(), last_car = 0, steps_along = 0
-  for station in stations {
-    found.push(Leg {
-      last_car,
-      run: station.platform.steps_along - steps_along,
-      cars: station.cars,
-    })
-
-    last_car = station.cars[station.cars.size - 1]
-    steps_along = station.platform.steps_along
-  }
-
-  found
-}
-
 test "every leg that a line can have is driven flawlessly, with under 10 seconds in hand" {
   set_time_limit(120s)
-
-  // The first station has 4 choices of doors. After it come 4 or 6, following any of 4 last cars,
-  // and then 4, following any of 3. Each has 81 lengths of run.
-  leg_count = (4 + 4 * 4 + 6 * 4 + 4 * 3) * 81
-  var driven = Set<Leg>()
-  for seed in 0..30_000 {
-    stations = route.generate(u32(seed))
-    if legs(stations).all(leg => driven.has(leg)) { continue }
-
-    driven.extend(legs(stations))
-    for call in driven_well(stations).calls {
+  for line in legs.lines_with_every_leg() {
+    for call in driven_well(route.generate(line)).calls {
       expect call.alighted() == call.station.cars.size and call.spilled == 0
       expect 0 <= call.seconds_in_hand() < 10
     }
   }
+}
 
-  expect driven.size == leg_count
+test "a careful driver makes no mistake on a hill line" (seed: u32) {
+  set_time_limit(120s)
+  expect driver.drives_flawlessly(route.generate_hills(seed))
+}
+
+test "every leg is driven flawlessly on a hill line that has it" {
+  set_time_limit(120s)
+  for line in legs.share_of_lines(each(0..4), 4) {
+    expect driver.drives_flawlessly(route.generate_hills(line))
+  }
+}
+
+// These are the hardest, as braking begins on two slopes. slow/hill_legs.sh tries all the others.
+test "the shortest legs are driven flawlessly on every slope, coming from every other" {
+  set_time_limit(120s)
+  for line in legs.share_of_lines(each(0..4), 4) {
+    if not legs.of(route.generate(line)).any(leg => leg.run == 70) { continue }
+
+    expect legs.is_flawless_on_any_slopes(line)
+  }
 }
 
 test "Space from a crawl, as early as the README advises, lets the passenger off" {
