@@ -23,7 +23,7 @@ pub fn draw(edit frame: Frame, run: Journey, controls: Controls) {
   frame.put(1, 1, "Brakes", muted)
   for vehicle in 0..vehicle_count {
     column = gauge_column(vehicle)
-    frame.put(column + 2, 0, if vehicle == engine { "Engine" } else { "Car {vehicle}" }, muted)
+    draw_label(edit frame, column + 2, run, vehicle)
     frame.put(column, 1, pressure_bar(train.brake.pressure(vehicle)), Style { color: :cyan })
   }
 
@@ -47,6 +47,14 @@ pub fn draw(edit frame: Frame, run: Journey, controls: Controls) {
 
 fn gauge_column(vehicle: Vehicle) -> Int {
   camera.nose_column - gauge_columns - vehicle * gauge_pitch
+}
+
+fn draw_label(edit frame: Frame, column: Int, run: Journey, vehicle: Vehicle) {
+  name = if vehicle == engine { "Engine" } else { "Car {vehicle}" }
+  frame.put(column, 0, name, muted)
+  if run.track.has_hills() {
+    frame.put(column + name.size + 1, 0, run.train.slope_under(vehicle, run.track).mark, Style {})
+  }
 }
 
 // Any pressure at all shows, so that the player can see the brake arrive.

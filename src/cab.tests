@@ -1,4 +1,5 @@
 import ./fixtures { halt }
+import ./route
 
 fn panel(run: Journey, controls: Controls = Controls {}) -> List<Text> {
   var frame = Frame.new((80, rows))
@@ -48,4 +49,34 @@ test "the speed is the engine's, even before the cars have started" {
   var run = Journey.new([])
   run.tick(Controls { throttle: :full })
   expect run.train.is_still(1) and panel(run)[4].contains(" 0.3 steps a second")
+}
+
+fn labels(run: Journey) -> Text { panel(run)[0].words().list().join(" ") }
+
+test "each vehicle's mark changes just as its own middle reaches the change" {
+  // The climb gives way to the steep fall 100 steps along.
+  var run = Journey.new([halt(70, [1], :climb), halt(200, [1], :steep_fall)])
+  expected = [
+    "Car 4 ↗ Car 3 ↗ Car 2 ↗ Car 1 ↗ Engine ↗",
+    "Car 4 ↗ Car 3 ↗ Car 2 ↗ Car 1 ↗ Engine ↘↘",
+    "Car 4 ↗ Car 3 ↗ Car 2 ↗ Car 1 ↘↘ Engine ↘↘",
+    "Car 4 ↗ Car 3 ↗ Car 2 ↘↘ Car 1 ↘↘ Engine ↘↘",
+    "Car 4 ↗ Car 3 ↘↘ Car 2 ↘↘ Car 1 ↘↘ Engine ↘↘",
+    "Car 4 ↘↘ Car 3 ↘↘ Car 2 ↘↘ Car 1 ↘↘ Engine ↘↘",
+  ]
+
+  expect labels(run) == "Car 4 → Car 3 → Car 2 → Car 1 → Engine →"
+  for vehicle in 0..vehicle_count {
+    var just_before = ""
+    while run.train.fronts[vehicle] < 205 * units.step / 2 {
+      just_before = labels(run)
+      run.tick(Controls { throttle: :crawl })
+    }
+
+    expect just_before == expected[vehicle] and labels(run) == expected[vehicle + 1]
+  }
+}
+
+test "a level line's labels have no marks" {
+  expect labels(Journey.new(route.generate(7))) == "Car 4 Car 3 Car 2 Car 1 Engine"
 }

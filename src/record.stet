@@ -1,5 +1,6 @@
 // The record of a finished journey: lateness, missed doors and spilled tea.
 import ./journey { Call }
+import ./route { Station }
 
 pub data Marks { seconds_late: Int, missed_doors: Int, spoons_spilled: Int }
 
@@ -34,12 +35,16 @@ table verdict(demerits: Int) -> Str {
 }
 
 fn row(name: Str, late: Str, missed: Str, spilled: Str) -> Text {
-  name.pad_end(16) + late.pad_start(10) + missed.pad_start(15) + spilled.pad_start(14)
+  name.pad_end(17) + late.pad_start(9) + missed.pad_start(15) + spilled.pad_start(14)
 }
 
 fn Marks.as_row(self, name: Str) -> Text {
   late = if @seconds_late == 0 { "on time" } else { "{@seconds_late} s" }
   row(name, late, "{@missed_doors}", @spoons_spilled.with_noun("spoon", "spoons"))
+}
+
+fn marked_name(station: Station) -> Text {
+  if station.slope is some(slope) { "{station.name} {slope.mark}" } else { station.name }
 }
 
 pub fn lines(calls: [Call]) -> List<Text> {
@@ -52,7 +57,7 @@ pub fn lines(calls: [Call]) -> List<Text> {
 
   var rows: List<Text> = [heading, rule]
   for index, call in calls {
-    rows.push(totals(calls[index..=index]).as_row(call.station.name))
+    rows.push(totals(calls[index..=index]).as_row(marked_name(call.station)))
   }
 
   rows.append([rule, total.as_row("In all"), ""])

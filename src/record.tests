@@ -2,6 +2,7 @@ import ./door { Platform }
 import ./fixtures { halt }
 import ./journey { Journey }
 import ./route { Station }
+import ./track
 import ./train { Controls }
 
 test "the record has a row for each station, and adds them up" {
@@ -43,6 +44,20 @@ test "a very bad call goes on the record in full" {
   rows = lines(run.calls).map(line => line.words().list().join(" "))
   expect rows[2] == "Halt 3602 s 3 3 spoons" and rows[4] == "In all 3602 s 3 3 spoons"
   expect rows[6] == "Demerits: 3695"
+}
+
+test "on a hill line each station has its mark, and the columns still line up" {
+  stations =
+    track.Slope.all.map(slope => Station { ..halt(70, [1], slope), name: "Little Doormat" })
+  expect lines(Journey.new(stations).calls)[..7] == [
+    "Station           Lateness   Missed doors   Spilled tea",
+    "───────────────────────────────────────────────────────",
+    "Little Doormat ↗↗  on time              0      0 spoons",
+    "Little Doormat ↗   on time              0      0 spoons",
+    "Little Doormat →   on time              0      0 spoons",
+    "Little Doormat ↘   on time              0      0 spoons",
+    "Little Doormat ↘↘  on time              0      0 spoons",
+  ]
 }
 
 test "one second late isn't on time" {

@@ -16,10 +16,15 @@ const muted = Style { dim: true }
 pub fn draw_heading(edit frame: Frame, run: Journey) {
   index = run.next_call() else return frame.put(1, 0, "End of the line", Style { bold: true })
   call = run.calls[index]
-  frame.put(1, 0, "{index + 1}/{run.calls.size} {call.station.name}", Style { bold: true })
+  (station, doors_column) = match call.station.slope {
+    none => (call.station.name, 25)
+    some(slope) => ("{call.station.name}, {slope.label}", 35)
+  }
+
+  frame.put(1, 0, "{index + 1}/{run.calls.size} {station}", Style { bold: true })
   for place, car in call.station.cars {
     (mark, color) = door_mark(call.door(car))
-    frame.put(25 + 10 * place, 0, "{mark} Car {car}", Style { color })
+    frame.put(doors_column + 10 * place, 0, "{mark} Car {car}", Style { color })
   }
 
   seconds = call.seconds_in_hand()

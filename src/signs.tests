@@ -1,4 +1,6 @@
 import ./fixtures { halt }
+import ./route { Station }
+import ./track { Slope }
 import ./train { Controls }
 
 fn ruler(alignment: Alignment) -> Text {
@@ -84,4 +86,19 @@ test "the heading has the next station's doors, and is late just when the record
   expect heading(run) == "2/3 Halt ✗ Car 2 ✓ Car 3 ☺ Car 4 Due in 0 s"
   run.tick(Controls {})
   expect heading(run) == "2/3 Halt ✗ Car 2 ✓ Car 3 ☺ Car 4 1 s late"
+}
+
+test "the heading names the next station's slope all the way there, even with the longest name" {
+  words = ["steep climb", "climb", "level", "fall", "steep fall"]
+  var run = Journey.new(Slope.all.map(slope => {
+    Station { ..halt(70 + 70 * Int(slope), [1, 2, 4], slope), name: "Little Doormat" }
+  }))
+
+  while run.next_call() is some(index) {
+    shown = heading(run).replace("✗", "☺")
+    expect shown.starts_with(
+      "{index + 1}/5 Little Doormat, {words[index]} ☺ Car 1 ☺ Car 2 ☺ Car 4 "
+    )
+    run.tick(Controls { throttle: :full })
+  }
 }
