@@ -27,6 +27,9 @@ pub fn Camera.following(train: Train) -> Camera {
 // The column of a place on the ground.
 pub fn Camera.column_of(self, position: Int) -> Int { (position - @ground_edge).floor_div(column) }
 
+// The place on the ground that's at the left edge of a column.
+pub fn Camera.position_of(self, screen_column: Int) -> Int { @ground_edge + screen_column * column }
+
 fn Camera.train_column(self, position: Int) -> Int { (position - @train_edge).floor_div(column) }
 
 pub fn Camera.front_column(self, train: Train, vehicle: Vehicle) -> Int {

@@ -6,6 +6,7 @@ import ./consist { Car, Vehicle, car_count, engine, vehicle_length }
 import ./door { Door }
 import ./journey { Call, Journey }
 import ./landscape
+import ./track { Slope, Track }
 import ./train { Throttle, Train }
 import ./units
 
@@ -19,6 +20,7 @@ const floor_height = 2
 const wheel_height = 1
 
 const nameboard_height = 8
+const slope_sign_height = 7
 
 const engine_art = [
   "▄▄▄▄▄  ▄▄ ",
@@ -43,7 +45,8 @@ pub fn draw(edit frame: Frame, run: Journey, throttle: Throttle) {
   view = Camera.following(run.train)
   landscape.draw(edit frame, rail_row(frame), view)
   draw_smoke(edit frame, view, throttle)
-  draw_track(edit frame, view)
+  draw_track(edit frame, view, run.track)
+  draw_slope_posts(edit frame, view, run.track)
   for call in run.calls { draw_nameboard(edit frame, view, call) }
   draw_train(edit frame, view, run.train)
   for call in run.calls { draw_platform(edit frame, view, call) }
@@ -77,10 +80,32 @@ fn put(edit frame: Frame, column: Int, height: Int, text: Str, style: Style) {
   frame.put(column, rail_row(frame) - height, text, style)
 }
 
-fn draw_track(edit frame: Frame, view: Camera) {
+// The track is drawn flat, and its sleepers lean with the slope.
+table rail_art(slope: Slope, columns_past_sleeper: Int) -> Str {
+  :steep_climb | 0 or 1 => `/`
+  :climb       | 0      => `/`
+  :level       | 0      => "╤"
+  :fall        | 0      => `\`
+  :steep_fall  | 0 or 1 => `\`
+  _            | _      => "═"
+}
+
+fn draw_track(edit frame: Frame, view: Camera, track: Track) {
   for column in 0..frame.columns {
-    is_sleeper = (column - view.column_of(0)).floor_mod(4) == 0
-    put(edit frame, column, 0, if is_sleeper { "╤" } else { "═" }, Style { dim: true })
+    slope = track.slope_at(view.position_of(column))
+    art = rail_art(slope, (column - view.column_of(0)).floor_mod(4))
+    put(edit frame, column, 0, art, Style { dim: true })
+  }
+}
+
+// A post stands behind the train, with its sign high enough that nothing on the train hides it.
+fn draw_slope_posts(edit frame: Frame, view: Camera, track: Track) {
+  for change in track.changes() {
+    post = view.column_of(change)
+    for height in wheel_height..slope_sign_height { put(edit frame, post, height, "┃", Style {}) }
+
+    sign = " {track.slope_at(change).mark} "
+    put(edit frame, post - 1, slope_sign_height, sign, Style { bold: true, reverse: true })
   }
 }
 

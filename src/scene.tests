@@ -1,5 +1,6 @@
 // These tests read the picture as a player does, and don't ask the camera where anything is.
 import ./fixtures { halt }
+import ./route
 import ./train { Controls }
 
 type Picture { rows: List<List<Char>> }
@@ -185,4 +186,53 @@ test "each puff of smoke is whole, and no scenery touches it" {
       expect row[puff.column - 1] is ' ' | ')' and row[end] is ' ' | '('
     }
   }
+}
+
+fn Picture.text(self, height: Int) -> Text { @row(height).map(char => "{char}").join("") }
+
+test "each slope's track looks different, with no post in view" {
+  (slope, pattern) = each(
+    (Slope.steep_climb, `//══`),
+    (:climb, `/═══`),
+    (:level, "╤═══"),
+    (:fall, `\═══`),
+    (:steep_fall, `\\══`),
+  )
+  var run = Journey.new([halt(1000, [1], slope)])
+  for _ in 0..600 { run.tick(Controls { throttle: :half }) }
+  picture = Picture.of(run)
+  expect pattern.repeat(21).contains(picture.text(0)) and not picture.text(1).contains("┃")
+}
+
+test "with car 2's middle at a change, the post stands over it, and the track changes under it" {
+  var run = Journey.new([halt(70, [1], :climb), halt(200, [1], :steep_fall)])
+  while run.train.fronts[2] < 205 * units.step / 2 { run.tick(Controls { throttle: :crawl }) }
+  picture = Picture.of(run, each(Throttle.all))
+  middle = picture.rear_of(2) + 5
+  expect picture.columns_of('┃', 1) == [middle] and picture.columns_of('┃', 6) == [middle]
+  expect picture.row(7)[middle - 1..middle + 3] == " ↘↘ ".char_list()
+  expect picture.row(0)[middle - 8..middle + 8] == `/═══/═══\\══\\══`.char_list()
+}
+
+// The posts that pass the engine's chimney, each with how many steps along it is and its mark.
+fn posts_passed(stations: [route.Station]) -> List<(Int, Text)> {
+  var run = Journey.new(stations), posts = List<(Int, Text)>()
+  while run.train.fronts[engine] < 650 * units.step {
+    run.tick(Controls { throttle: :full })
+    picture = Picture.of(run, :full)
+    column = picture.columns_of('┃', 6).first_where(column => 60 <= column < 70) else continue
+    half_steps = run.train.fronts[engine] / (units.step / 2) + column - 68
+    mark = "{picture.row(7)[column]}{picture.row(7)[column + 1]}"
+    _ = posts.push_unique((half_steps / 2, mark.trim()))
+  }
+
+  posts
+}
+
+test "a post with the new mark stands at each change, and nowhere else" {
+  expect posts_passed(route.generate_hills(7))
+    == [(30, "↘"), (170, "↗↗"), (248, "↗"), (330, "→"), (476, "↘↘"), (591, "→")]
+  expect posts_passed([halt(70, [1], :level), halt(140, [1], :fall), halt(210, [1], :level)])
+    == [(100, "↘"), (170, "→")]
+  expect posts_passed(route.generate(7)).is_empty()
 }

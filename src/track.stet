@@ -25,6 +25,13 @@ pub fn Track.slope_at(self, position: Int) -> Slope {
   @sections.first_where(section => section.covers(position))?.slope else :level
 }
 
+// The positions where the slope changes, in order.
+pub fn Track.changes(self) -> List<Int> {
+  var ends = @sections.flat_map(section => [section.start * step, section.end * step])
+  ends.dedup()
+  ends.filter(position => @slope_at(position) != @slope_at(position - 1))
+}
+
 test "a point of change belongs to the slope beyond it, and the rest of the track is level" {
   track = Track {
     sections: [
