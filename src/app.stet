@@ -14,9 +14,15 @@ pub type Phase =
   | ending(Int)  // with this many ticks left
   | finished
 
+pub table Terrain | title: Str  | other: Terrain {
+  level           | "line"      | :hills
+  hills           | "hill line" | :level
+}
+
 pub data App {
   // The number that the line was generated from.
   line: u32,
+  terrain: Terrain = :level,
   run: Journey,
   controls: Controls = Controls {},
   phase: Phase,
@@ -24,8 +30,13 @@ pub data App {
   was_cramped: Bool = false,
 }
 
-pub fn App.new(line: u32, phase: Phase) -> App {
-  App { line, run: Journey.new(route.generate(line)), phase }
+pub fn App.new(line: u32, phase: Phase, terrain: Terrain = :level) -> App {
+  stations = match terrain {
+    :level => route.generate(line)
+    :hills => route.generate_hills(line)
+  }
+
+  App { line, terrain, run: Journey.new(stations), phase }
 }
 
 // A journey that has ended has nothing to carry on with, so its record comes up instead.

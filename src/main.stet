@@ -11,7 +11,8 @@ import ./view
 
 // Stop a loose-coupled train with the right door beside a platform one step wide.
 data Options {
-  line: u32?,  // drive this line again, in place of a new one
+  line: u32?,   // drive this line again, in place of a new one
+  hills: Bool,  // start on a hill line
 }
 
 Options is cli.Cli { line as "--line NUMBER" }
@@ -37,7 +38,8 @@ fn run_on_screen(edit app: App) -> ui.Ending {
 
 fn main() -> u8 {
   options = cli.read<Options>("smallest-station") catch e { return cli.report(e) }
-  var app = App.new(options.line else u32(Random.below(100_000)), :briefing)
+  line = options.line else u32(Random.below(100_000))
+  var app = App.new(line, :briefing, if options.hills { :hills } else { :level })
   ending = run_on_screen(edit app) catch e {
     return io.report(1, "smallest-station: can't use the terminal: {e}")
   }

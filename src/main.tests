@@ -61,6 +61,17 @@ test "it opens with the briefing, on a line that's picked at random" {
   expect Stdout.out.contains("Paused on line 31415")
 }
 
+test "--hills starts on a hill line, with or without --line" {
+  run_as_written()
+  has_line = each(true, false)
+  Env.arguments = if has_line { ["--line", "7", "--hills"] } else { ["--hills"] }
+  if not has_line { Random.below.answer_next(31_415) }
+  Stdin.after(1s, "\rp")
+  Stdin.after(2s, "q")
+  expect main() == 0
+  expect last_screen().contains("Paused on hill line {if has_line { 7 } else { 31_415 }} ")
+}
+
 test "Esc pauses even if another key comes hard after it" {
   run_as_written()
   Stdin.after(1s, "\rdd")

@@ -1,7 +1,7 @@
 // What the screen shows, and what each key does.
 import extra/term_ui as ui
 import extra/tui { Style }
-import ./app { App, Phase }
+import ./app { App, Phase, Terrain }
 import ./cab
 import ./record
 import ./scene
@@ -20,7 +20,7 @@ const escape_delay = 60ms
 
 const key_style = Style { color: :cyan }
 
-const briefing = """
+const aim_and_keys = """
   Each platform is one step wide. Stop each waiting
   passenger's door beside it, and keep that car still
   until they're off. There's no reverse, so take the doors
@@ -29,12 +29,30 @@ const briefing = """
     → ←  or  D A    open and close the throttle
     ↓ ↑  or  S W    apply and ease the brake
     Space           shut off and brake hard, or release
+  """
 
+const level_advice = """
   The brake is slow, and reaches the last car last. From
   full speed, Light needs about 35 steps. Crawl up to the
   platform and stop a little early, as the cars run on.
   Harsh starts and stops spill the tea.
   """
+
+// This has as many lines as fit in the shortest terminal.
+const hill_advice = """
+  The brake is slow, and reaches the last car last. From 9
+  steps a second, Light needs 25 steps up a steep climb,
+  and 50 down a steep fall. Crawl in, and stop early. On a
+  fall, keep the brake on. On a climb, release it to roll
+  the cars back. Harsh starts and stops spill the tea.
+  """
+
+fn briefing(terrain: Terrain) -> Text {
+  match terrain {
+    :level => "{aim_and_keys}\n\n{level_advice}"
+    :hills => "{aim_and_keys}\n\n{hill_advice}"
+  }
+}
 
 // This runs again after every key, timer or resize, so the state only changes inside a handler, or
 // in a way that's safe to repeat. It's told the terminal's size because `ui.with_size` gives the
@@ -47,6 +65,7 @@ pub fn show(edit game: App, size: (Int, Int)) {
     identical(game.run, before.run)
       and game.controls == before.controls
       and game.line == before.line
+      and game.terrain == before.terrain
   }
 
   claim if not has_room {
@@ -137,30 +156,32 @@ fn work_levers(edit controls: Controls) {
 
 fn show_briefing(edit game: App) {
   notice("The Smallest Station", () => {
-    ui.text(briefing)
-    show_keys("Enter drive   Q quit")
+    ui.text(briefing(game.terrain))
+    show_keys("Enter drive   H {game.terrain.other}   Q quit")
     if ui.is_pressed(:enter) { game.phase = :driving }
+    if is_letter_pressed('h') { game = App.new(game.line, :briefing, game.terrain.other) }
   })
 }
 
 fn show_pause(edit game: App) {
-  notice("Paused on line {game.line}", () => {
-    ui.text(briefing)
+  notice("Paused on {game.terrain.title} {game.line}", () => {
+    ui.text(briefing(game.terrain))
     show_keys("Enter carry on   R start again   Q quit")
     if ui.is_pressed(:enter) or is_letter_pressed('p') or ui.is_pressed(:escape) {
       game.phase = :driving
     }
 
-    if is_letter_pressed('r') { game = App.new(game.line, :driving) }
+    if is_letter_pressed('r') { game = App.new(game.line, :driving, game.terrain) }
   })
 }
 
 fn show_record(edit game: App) {
-  notice("Journey record for line {game.line}", () => {
+  notice("Journey record for {game.terrain.title} {game.line}", () => {
     for line in record.lines(game.run.calls) { ui.label(line) }
-    show_keys("Enter next line   R this line again   Q quit")
-    if ui.is_pressed(:enter) { game = App.new(game.line +% 1, :driving) }
-    if is_letter_pressed('r') { game = App.new(game.line, :driving) }
+    show_keys("Enter next line   R this line again   H {game.terrain.other}   Q quit")
+    if ui.is_pressed(:enter) { game = App.new(game.line +% 1, :driving, game.terrain) }
+    if is_letter_pressed('r') { game = App.new(game.line, :driving, game.terrain) }
+    if is_letter_pressed('h') { game = App.new(game.line, :driving, game.terrain.other) }
   })
 }
 

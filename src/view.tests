@@ -181,7 +181,7 @@ test "each line of the briefing fits in its box" {
   var player = Player.new()
   player.app.phase = :briefing
   screen = player.screen()
-  for line in briefing.lines() { expect screen.contains(line) }
+  for line in briefing(:level).lines() { expect screen.contains(line) }
 }
 
 test "a pause stops the train and the clock, and then they carry on" {
@@ -201,7 +201,7 @@ test "a pause stops the train and the clock, and then they carry on" {
 }
 
 // What a key does to the session, apart from working the levers.
-type Outcome = stays | goes_to(app.Phase) | starts_line(u32) | quits
+type Outcome = stays | goes_to(app.Phase) | starts_line(u32) | swaps_terrain(app.Phase) | quits
 
 table outcome_on_line_7(phase: app.Phase, key: Str) -> Outcome {
   :briefing                         | "\r"                  => :goes_to(:driving)
@@ -210,6 +210,8 @@ table outcome_on_line_7(phase: app.Phase, key: Str) -> Outcome {
   :ending(_)                        | "p" or "q" or "\x1b"  => :goes_to(:finished)
   :paused or :finished              | "r"                   => :starts_line(7)
   :finished                         | "\r"                  => :starts_line(8)
+  :briefing                         | "h"                   => :swaps_terrain(:briefing)
+  :finished                         | "h"                   => :swaps_terrain(:driving)
   :briefing or :paused or :finished | "q"                   => :quits
   _                                 | _                     => :stays
 }
@@ -218,6 +220,7 @@ table outcome_on_line_7(phase: app.Phase, key: Str) -> Outcome {
 fn Player.expect_app(self, expected: App) {
   expect (@app.line, @app.phase, @app.controls)
     == (expected.line, expected.phase, expected.controls)
+  expect @app.terrain == expected.terrain and @app.run.track == expected.run.track
   expect @app.run.calls == expected.run.calls
   expect @app.run.train.fronts == expected.run.train.fronts
   for car in 1..=consist.car_count {
@@ -227,9 +230,9 @@ fn Player.expect_app(self, expected: App) {
 }
 
 // A player who is two seconds down line 7, with both levers moved.
-fn player_under_way(phase: app.Phase) -> Player {
+fn player_under_way(phase: app.Phase, terrain: Terrain = :level) -> Player {
   var player = Player.new()
-  player.app = App.new(7, :driving)
+  player.app = App.new(7, :driving, terrain)
   player.press("dddss")
   for _ in 0..40 { player.app.tick() }
   player.app.phase = phase
@@ -237,10 +240,16 @@ fn player_under_way(phase: app.Phase) -> Player {
   player
 }
 
+fn at_the_start(line: u32, terrain: Terrain, phase: app.Phase) -> App {
+  stations = if terrain is :hills { route.generate_hills(line) } else { route.generate(line) }
+  App { line, terrain, run: Journey.new(stations), phase }
+}
+
 test "on each screen, each key does its own job and nothing else" {
   phase = each(app.Phase.briefing, :driving, :paused, :ending(5), :finished)
-  key = each("\r", "\x1b", "p", "P", "q", "Q", "r", "R", "x")
-  var player = player_under_way(phase)
+  key = each("\r", "\x1b", "p", "P", "q", "Q", "r", "R", "h", "H", "x")
+  (terrain, other) = each((Terrain.level, Terrain.hills), (:hills, :level))
+  var player = player_under_way(phase, terrain)
   before = player.app
   player.press(key)
 
@@ -249,7 +258,8 @@ test "on each screen, each key does its own job and nothing else" {
   player.expect_app(match outcome {
     :stays | :quits => before
     :goes_to(next) => App { ..before, phase: next }
-    :starts_line(line) => App { line, run: Journey.new(route.generate(line)), phase: :driving }
+    :starts_line(line) => at_the_start(line, terrain, :driving)
+    :swaps_terrain(next) => at_the_start(7, other, next)
   })
 }
 
@@ -329,7 +339,7 @@ fn key_toward(wanted: Controls, now: Controls) -> Str? {
 test "a line can be driven flawlessly at the keyboard, with at most a key a tick" (line: u32) {
   set_time_limit(120s)
   var player = Player.new()
-  player.app = App.new(line, :driving)
+  player.app = App.new(line, :driving, each(Terrain.all))
   for _ in 0..600 * units.ticks_per_second {
     if player.app.phase is :finished { break }
 
@@ -404,8 +414,8 @@ test "a game that starts too small asks for room, and then shows the briefing" {
 
 test "at 80 by 20 the whole briefing shows, and Enter drives" {
   var player = Player.new((80, 20), 7, :briefing)
-  player.expect_to_see(briefing.lines())
-  player.expect_to_see(["The Smallest Station", "Enter drive   Q quit"])
+  player.expect_to_see(briefing(:level).lines())
+  player.expect_to_see(["The Smallest Station", "Enter drive   H hills   Q quit"])
   player.press("\r")
   expect player.app.phase is :driving
 }
@@ -491,7 +501,7 @@ test "without room, Q quits and no other key does anything, whichever screen was
     (:ending(5), :finished),
     (:finished, :finished),
   )
-  key = each("q", "Q", "\r", "\x1b", " ", "p", "r", "w", "a", "s", "d", up, down, left, right)
+  key = each("q", "Q", "\r", "\x1b", " ", "p", "r", "h", "w", "a", "s", "d", up, down, left, right)
   var player = player_under_way(phase), untouched = player_under_way(phase_after)
   player.resize(each((1, 1), (79, 24)))
   player.press(key)
@@ -557,4 +567,74 @@ test "any size with room shows the whole train, the clock, the ruler and both le
   levers = screen.replace("[", " ").replace("]", " ")
   expect levers.contains("Throttle  Shut     Crawl    Half     Full")
   expect levers.contains("Brake     Off      Light    Firm     Full")
+}
+
+test "H swaps the line on the briefing, and does nothing while driving or paused" {
+  var player = Player.new(line: 7, phase: :briefing)
+  player.expect_to_see(["Due in 35 s", "H hills", "about 35 steps"])
+  player.press("h")
+  player.expect_to_see(["The Smallest Station", "Due in 39 s", "H level"])
+  player.press("H")
+  player.expect_to_see(["The Smallest Station", "Due in 35 s"])
+  player.press("h\rhph")
+  player.expect_to_see(["Paused on hill line 7"])
+  player.press("r")
+  player.expect_app(at_the_start(7, :hills, :driving))
+}
+
+fn player_on_hill_line_7(size: (Int, Int), phase: app.Phase) -> Player {
+  var player = Player.new(size)
+  player.app = App.new(7, phase, :hills)
+  _ = player.screen()
+  player
+}
+
+test "at 80 by 20, a hill line's briefing and pause show whole, and are about slopes" {
+  (phase, title, keys) = each(
+    (app.Phase.briefing, "The Smallest Station", "Enter drive   H level   Q quit"),
+    (:paused, "Paused on hill line 7", "Enter carry on   R start again   Q quit"),
+  )
+  var player = player_on_hill_line_7((80, 20), phase)
+  player.expect_to_see(briefing(:hills).lines())
+  player.expect_to_see([title, keys, "25 steps up a steep climb", "╰{"─".repeat(62)}╯"])
+  expect not player.screen().contains("35 steps")
+}
+
+test "at 80 by 20, a hill line's whole record shows, and H leaves no trace of the hills" {
+  var player = player_on_hill_line_7((80, 20), :driving)
+  player.press("ddd")
+  while player.app.phase is not :finished { player.app.tick() }
+  player.expect_to_see(record.lines(player.app.run.calls))
+  player.expect_to_see([
+    "Journey record for hill line 7",
+    "Narrowly ↘ ",
+    "Thimble Green ↗↗ ",
+    "Stamp End ↗ ",
+    "Barely-on-Sea → ",
+    "Great Smidgen ↘↘ ",
+    "Enter next line   R this line again   H level   Q quit",
+  ])
+
+  player.press("h")
+  var level = Player.new((80, 20), 7)
+  expect player.screen() == level.screen() and player.screen().contains("Due in 35 s")
+  for text in ["↗", "↘", " → ", "level"] { expect not player.screen().contains(text) }
+}
+
+test "any size with room shows a hill line's slopes, beside all that's needed to drive" {
+  var player = player_on_hill_line_7((each(80, 81, 133, 1000), each(20, 21, 24, 100)), :driving)
+  player.press("dd")
+
+  // Car 2's middle has just gone from the fall to the steep climb.
+  while player.app.run.train.fronts[2] < 173 * units.step { player.app.tick() }
+  player.expect_to_see([
+    "2/5 Thimble Green, steep climb",
+    "Car 4 ↘     Car 3 ↘     Car 2 ↗↗    Car 1 ↗↗    Engine ↗↗",
+    `\═══\═══//══//══`,
+  ])
+
+  screen = player.screen()
+  expect screen.count("↗↗") == 4  // Three vehicles have it, and so does the post.
+  expect screen.count("▗▄▄▄▄▄▄▄▄▖") == 4
+  player.expect_to_see(["█░░█▄▟▄██▖", "Due in", "Approach", "[Half]", "[Off]"])
 }
