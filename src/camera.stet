@@ -54,6 +54,17 @@ pub proof fn stopped_doors_are_shown_truly(train: Train, car: Car, platform: Pla
     ).abs() < 2)
 }
 
+// Slopes change at whole steps, so the track that's drawn under a stopped vehicle's middle has the
+// slope that it feels.
+pub proof fn stopped_vehicles_are_over_their_own_track(train: Train, vehicle: Vehicle) {
+  require train.is_still(vehicle)
+
+  spec view = Camera.following(train)
+  spec middle_column = view.front_column(train, vehicle) - vehicle_length / column / 2
+  claim view.position_of(middle_column).floor_div(step)
+    == (train.fronts[vehicle] - vehicle_length / 2).floor_div(step)
+}
+
 // However the train is stretched, no door is off the side of the picture.
 pub proof fn every_door_is_in_view(train: Train, car: Car) {
   claim 0 <= Camera.following(train).doorway_column(train, car) < nose_column

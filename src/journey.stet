@@ -111,6 +111,7 @@ pub fn Journey.new(stations: [Station]) -> Journey {
   }
 
   claim every car: Car { result.cup(car).spoons == tea.cupful }
+  claim result.track == route.lay_track(stations)
 
   Journey {
     track: route.lay_track(stations),
@@ -141,6 +142,10 @@ spec fn total_spill(cups: Cups, before: Train, after: Train) -> Int {
 
 pub fn Journey.tick(edit self, controls: Controls) {
   claim @train.brake.follows(old @train.brake, controls.handle)
+
+  // The train runs on the journey's own track, which is the one that's drawn.
+  claim @track == old @track
+  claim @train.follows_if_free(old @train, controls.throttle, @track)
 
   // Every door changes only as it may, for the train as it now stands.
   claim @calls.size == (old @calls).size

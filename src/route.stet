@@ -71,6 +71,16 @@ const seconds_for_slope = 4
 
 // The same line, with a different slope at each station.
 pub fn generate_hills(seed: u32) -> List<Station> {
+  claim result.size == 5
+  claim every index, station in result {
+    level = generate(seed)[index]
+    station.name == level.name
+      and station.platform == level.platform
+      and station.cars == level.cars
+      and station.seconds_allowed == level.seconds_allowed + 4
+      and station.slope is not none
+  }
+
   // This stream is apart from the one that chose the stations, so any line may have any order.
   var rng = random.stream(seed, 1), stations = generate(seed)
   slopes = rng.sample(Slope.all, stations.size)
@@ -85,10 +95,31 @@ pub fn generate_hills(seed: u32) -> List<Station> {
 // A station's slope goes on for this many steps past the start of its platform.
 const slope_overrun = 30
 
+spec fn is_section_of(stations: [Station], index: Int, section: Section) -> Bool {
+  station = stations.get(index) else return false
+  platform_before = if index == 0 { 0 } else { stations[index - 1].platform.steps_along }
+  station.slope == section.slope
+    and section.start == platform_before + 30
+    and section.end == station.platform.steps_along + 30
+}
+
 // The first slope begins as if there were a platform at the engine's nose.
 pub fn lay_track(stations: [Station]) -> Track {
+  claim if stations.all(station => station.slope is none) { result.sections.is_empty() }
+  claim if stations.all(station => station.slope is not none) {
+    result.sections.size == stations.size
+      and every index, section in result.sections { is_section_of(stations, index, section) }
+  }
+
   var sections = List<Section>(), start = slope_overrun
-  for station in stations {
+  for at, station in stations {
+    invariant start == if at == 0 { 30 } else { stations[at - 1].platform.steps_along + 30 }
+    invariant if stations.all(other => other.slope is none) { sections.is_empty() }
+    invariant if stations.all(other => other.slope is not none) {
+      sections.size == at
+        and every index, section in sections { is_section_of(stations, index, section) }
+    }
+
     end = station.platform.steps_along + slope_overrun
     if station.slope is some(slope) { sections.push(Section { start, end, slope }) }
     start = end

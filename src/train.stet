@@ -3,6 +3,7 @@
 import ./brake { Brake, Handle }
 import ./consist { Car, Vehicle, bunched_pitch, car_count, engine, slack, vehicle_count, weight }
 import ./track { Slope, Track }
+import ./units
 
 // The engine gains `pull` in speed at each tick, until it reaches `top_speed`.
 pub table Throttle | label: Str | pull: Int | top_speed: Int | wider: Throttle
@@ -79,6 +80,14 @@ pub fn Train.stretch(self, car: Car) -> Int { @fronts[car - 1] - @fronts[car] - 
 pub fn Train.is_still(self, vehicle: Vehicle) -> Bool { @speeds[vehicle] == 0 }
 
 pub fn Train.slope_under(self, vehicle: Vehicle, track: Track) -> Slope {
+  // It's the slope of a section that the vehicle's middle is in, or level if there's none.
+  spec middle = (2 * @fronts[vehicle] - consist.vehicle_length).floor_div(2 * units.step)
+  claim if track.sections.any(section => section.start <= middle < section.end) {
+    track.sections.any(section => section.start <= middle < section.end and section.slope == result)
+  } else {
+    result is :level
+  }
+
   track.slope_at(@fronts[vehicle] - consist.vehicle_length / 2)
 }
 
@@ -124,6 +133,31 @@ spec fn Train.runs_freely(self, throttle: Throttle, brakes: Brake, track: Track)
     }
 }
 
+// If the vehicles of `before` don't feel each other, then only the engine is pulled, and each feels
+// just the slope under it and the pressure that it now has.
+pub spec fn Train.follows_if_free(self, before: Train, throttle: Throttle, track: Track) -> Bool {
+  not before.runs_freely(throttle, @brake, track) or every vehicle: Vehicle {
+    @speeds[vehicle] == before.free_speed(throttle, @brake, track, vehicle)
+  }
+}
+
+spec fn is_on_throughout(brakes: Brake) -> Bool {
+  every vehicle: Vehicle { brakes.pressure(vehicle) >= Handle.light.pressure }
+}
+
+spec fn Train.is_settled(self) -> Bool {
+  @are_buffers_clear() and every vehicle: Vehicle { @speeds[vehicle] == 0 }
+}
+
+// With the throttle shut, even the lightest notch slows every vehicle on any slope.
+pub proof fn no_slope_beats_the_brake(train: Train, track: Track, vehicle: Vehicle) {
+  require is_on_throughout(train.brake)
+
+  spec speed = train.speeds[vehicle]
+  spec next = train.free_speed(:shut, train.brake, track, vehicle)
+  claim next == 0 or 0 < next < speed or speed < next < 0
+}
+
 pub fn Train.tick(edit self, controls: Controls, track: Track = Track {}) {
   // A vehicle counts as still exactly when it hasn't moved.
   claim every vehicle: Vehicle {
@@ -137,13 +171,11 @@ pub fn Train.tick(edit self, controls: Controls, track: Track = Track {}) {
 
   claim @fronts[engine] >= (old @fronts)[engine]
   claim @brake.follows(old @brake, controls.handle)
+  claim @follows_if_free(old self, controls.throttle, track)
 
-  // When the vehicles don't feel each other, only the engine is pulled, and each feels just the
-  // slope under it and the pressure that it now has.
-  claim if (old self).runs_freely(controls.throttle, @brake, track) {
-    every vehicle: Vehicle {
-      @speeds[vehicle] == (old self).free_speed(controls.throttle, @brake, track, vehicle)
-    }
+  // No slope moves a standing train that has the lightest notch on. Only its own springs could.
+  claim if controls.throttle is :shut and is_on_throughout(@brake) and (old self).is_settled() {
+    every vehicle: Vehicle { @is_still(vehicle) }
   }
 
   @brake.tick(controls.handle)
@@ -154,6 +186,16 @@ pub fn Train.tick(edit self, controls: Controls, track: Track = Track {}) {
   @push_buffers(edit speeds)
   slow_down(edit speeds, edit friction_left)
   spec unbumped = speeds
+  prove if (old self).are_buffers_clear() {
+    every vehicle: Vehicle {
+      unbumped[vehicle] == (old self).free_speed(controls.throttle, @brake, track, vehicle)
+    }
+  }
+
+  prove if (old self).runs_freely(controls.throttle, @brake, track) {
+    @has_room_for(unbumped) and unbumped[engine] >= 0
+  }
+
   for _ in 0..bump_rounds {
     invariant if @has_room_for(unbumped) { speeds == unbumped }
     invariant every vehicle: Vehicle {
@@ -172,12 +214,23 @@ pub fn Train.tick(edit self, controls: Controls, track: Track = Track {}) {
 }
 
 fn pull(edit speed: Int, throttle: Throttle) {
+  // The throttle never holds the engine back, however fast a fall has made it go.
+  claim speed >= old speed
+
   if speed < throttle.top_speed { speed = min(speed + throttle.pull, throttle.top_speed) }
 }
 
 // The part of a slope that friction holds makes a vehicle easier to move downhill, and harder to
 // move uphill. If it only used friction up, a train that should stall on a climb would creep on.
 fn Train.feel_slopes(self, edit speeds: PerVehicle, edit friction: Friction, track: Track) {
+  // Whichever way it's going, each vehicle is better off by just its own slope's gain.
+  claim every vehicle: Vehicle {
+    (had, left) = ((old friction)[vehicle], friction[vehicle])
+    sped_up = (old speeds)[vehicle] + @slope_under(vehicle, track).gain
+    speeds[vehicle] - left.forward == sped_up - had.forward
+      and speeds[vehicle] + left.backward == sped_up + had.backward
+  }
+
   for vehicle, edit resistance in friction {
     gain = @slope_under(vehicle, track).gain
     held = gain.clamp(-resistance.backward, resistance.forward)
@@ -251,6 +304,7 @@ fn Train.bump(self, edit speeds: PerVehicle) {
 fn Train.hold_together(self, edit speeds: PerVehicle) {
   claim speeds[engine] >= 0
   claim @has_room_for(speeds)
+  claim if (old speeds)[engine] >= 0 and @has_room_for(old speeds) { speeds == old speeds }
 
   speeds[engine] = max(speeds[engine], 0)
   for car in 1..vehicle_count {
