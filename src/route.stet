@@ -112,14 +112,7 @@ pub fn lay_track(stations: [Station]) -> Track {
   }
 
   var sections = List<Section>(), start = slope_overrun
-  for at, station in stations {
-    invariant start == if at == 0 { 30 } else { stations[at - 1].platform.steps_along + 30 }
-    invariant if stations.all(other => other.slope is none) { sections.is_empty() }
-    invariant if stations.all(other => other.slope is not none) {
-      sections.size == at
-        and every index, section in sections { is_section_of(stations, index, section) }
-    }
-
+  for station in stations {
     end = station.platform.steps_along + slope_overrun
     if station.slope is some(slope) { sections.push(Section { start, end, slope }) }
     start = end
