@@ -24,6 +24,7 @@ the journey stays paused until you carry on.
     stet build
     tmp/main             # a new line
     tmp/main --line 7    # the same line every time
+    tmp/main --hills     # a hill line, with or without --line
 
 | Key | What it does |
 |-|-|
@@ -31,9 +32,33 @@ the journey stays paused until you carry on.
 | ↓ ↑ or S W | Applies and eases the brake: Off, Light, Firm, Full |
 | Space | Shuts the throttle and brakes fully. Pressed again, it releases the brake |
 | P, Esc or Q | Pauses. From there, R starts again and Q quits |
+| H | On the briefing or the record, swaps between the level line and the hill line |
 
-There's no reverse, so take the doors in order from the front. Start on Half, slow down on Light,
-crawl up to the platform, and press Space early: about half a step for car 1, and two steps for car 4.
+There's no reverse, so take the doors in order from the front. On a level line, start on Half, slow
+down on Light, crawl up to the platform, and press Space early: about half a step for car 1, and two
+steps for car 4.
+
+## Hill lines
+Hill line 7 has line 7's stations, distances and passengers, with 4 more seconds for each station.
+Each station has a different one of these slopes, in an order that the line's number fixes.
+
+| Slope | Mark | Track | Steps a second gained each second | Steps to stop on Light, from 9 a second |
+|-|-|-|-|-|
+| steep climb | ↗↗ | `//══//══` | −0.4 | about 25 |
+| climb | ↗ | `/═══/═══` | −0.2 | about 29 |
+| level | → | `╤═══╤═══` | 0 | about 34 |
+| fall | ↘ | `\═══\═══` | 0.2 | about 40 |
+| steep fall | ↘↘ | `\\══\\══` | 0.4 | about 50 |
+
+A station's slope runs from 30 steps past the platform before, or from 30 steps ahead of where the
+engine starts, to 30 steps past its own. The heading names it, and a post stands at each change. Each
+vehicle feels the slope under its own middle, whose mark is beside its name among the gauges.
+
+- **On a fall,** the throttle won't hold you back, so brake early and dab Light to keep to a crawl.
+  Keep the brake on at the platform, or the train rolls away. Start again on Crawl, as the cars are
+  bunched.
+- **On a climb,** the cars run on less, so stop later. If a door is a little past, release the brake
+  with the throttle shut. The engine stands, and the cars roll back until their couplings are taut.
 
 ## What's proved
 These hold however the train is driven.
@@ -42,8 +67,13 @@ These hold however the train is driven.
 - **Couplings.** None stretches beyond its slack, and no car runs into the one ahead.
 - **The brake.** Each car's has the pressure that the vehicle ahead had a fixed number of ticks
   before, and the engine's moves toward the handle's by one unit a tick. With no buffer or coupling
-  acting, only the engine is pulled, and each vehicle is slowed by just its own pressure and the
-  rolling drag. A train that's bunched or taut, as it usually is when moving, is only tested.
+  acting, only the engine is pulled, and each vehicle feels just its own pressure, the rolling drag
+  and the slope under its middle. A train that's bunched or taut, as it usually is when moving, is
+  only tested, and so is one whose engine is being kept from rolling backward.
+- **Slopes.** Each station's lies where this page says, and a level line has none. The throttle never
+  slows the engine, and the engine never rolls backward. With the throttle shut, at least Light on
+  every vehicle, and no buffer or coupling acting, each vehicle slows down on any slope, and a
+  standing train stays put. That a bunched or taut train stops and stays is only tested.
 - **The levers.** Each notch of the brake has more pressure than the last, and each of the throttle
   has more pull and a higher top speed.
 - **Passengers.** Each one that a station lists starts aboard, and is counted once, as off or as
@@ -60,29 +90,36 @@ These hold however the train is driven.
   the two really overlap, and no door's or vehicle's are off the side of an 80-column screen. The
   distance to go is the least that would bring the door to the platform. The engine keeps its
   column, and the ground and the platforms slide by as far as it goes, to within a column, and never
-  the wrong way. Drawing all of these is only tested.
+  the wrong way. The column under a stopped vehicle's middle shows the step of track that it's on.
+  Drawing all of these is only tested.
 - **A small terminal.** Under 80 columns or 20 rows, nothing about the journey or the levers
   changes, whatever is pressed. A journey that was being driven is paused, and one that had ended
   goes to its record. No other size pauses it. The briefing, a pause and the record stay as they are
   until a key is pressed. Reading the terminal's size is only tested, and so is that a key pressed
   without room does nothing later.
-- **The line** has five stations, which are more than a train's length apart.
+- **The line** has five stations, which are more than a train's length apart. Its hill line has the
+  same ones, each with a slope and 4 more seconds. That the five slopes differ, and can come in any
+  order, is only tested.
 
-The proofs take the game's numbers as given, such as the brake's 6 ticks, a door's 24 and the limit
-on a jolt. Tests check those.
+The proofs take the game's numbers as given, such as the brake's 6 ticks, a door's 24, the slopes'
+gains and the limit on a jolt. Tests check those.
 
 ## What's only tested
 - **That a journey can be flawless.** A scripted driver makes no mistake on any of the 4,536 legs
   that lines are made of, nor on some whole lines that it drives by the real keys. That's every
   length of run with every choice of doors, but not every order that legs can come in. It knows
   exact distances and speeds, and reacts within a tick, so it doesn't show how hard a person finds
-  the game.
+  the game. On hill lines it also foresees just where Space would stop the train. The tests drive
+  each leg on some hill line, and the shortest on every slope, coming from every other.
+  slow/hill_legs.sh does that for them all.
 - **The feel of the train:** the bunching, the rebound and the stopping distances.
 - **That the train comes to rest** just when its brakes beat its pull, at each setting of the levers.
+  A slope adds to the pull or takes from it, and NOTES.md has the one setting that's too close to
+  call. With the throttle shut, every notch stops and holds it on each slope and across each change.
 - **The screens.** Tests read the drawn picture for each kind of door, every platform of a line, the
-  ruler, the gauges, the record and the request for room. They find the whole train, the clock, the
-  ruler and both levers at 16 sizes from 80 by 20 up. The only color that they check is a waiting
-  door's.
+  ruler, the gauges, the smoke, the slopes' names, marks, track and posts, the record and the request
+  for room. They find the whole train, the clock, the ruler, both levers and the slopes at 16 sizes
+  from 80 by 20 up. The only color that they check is a waiting door's.
 - **The keys** on each screen and in quick pairs, the timetable, and starting, resizing and quitting
   on a terminal.
 
@@ -92,7 +129,7 @@ a check.
 ## Where things are
 | In src/ | What it has |
 |-|-|
-| units, consist, brake, train | The train and how it moves |
+| units, consist, brake, track, train | The train, the slopes and how it moves |
 | door, tea, route, journey, record | The rules of a journey |
 | camera, landscape, scene, signs, cab | The picture and the instruments |
 | app, view, main | The screens, the keys and the terminal |
