@@ -51,7 +51,7 @@ pub fn choose_controls(journey: Journey, current: Controls) -> Controls {
 fn slow_down(journey: Journey) -> Controls {
   (train, track) = (journey.train, journey.track)
   bunching = train.slope_under(car_count, track).gain - train.slope_under(engine, track).gain
-  is_too_hard = bunching > 0 and train.brake.pressure(engine) > 8 - bunching / 10
+  is_too_hard = bunching > 0 and train.brake.pressure(engine) > 8 - bunching / 7
   Controls { handle: if is_too_hard { :off } else { :light } }
 }
 

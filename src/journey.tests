@@ -54,6 +54,10 @@ test "a careful driver makes no mistake on a hill line" (seed: u32) {
   expect driver.drives_flawlessly(route.generate_hills(seed))
 }
 
+test "tea can be saved even when braking begins where a steep fall meets a climb" {
+  expect driver.drives_flawlessly(route.generate_hills(4_294_960_067))
+}
+
 test "every leg is driven flawlessly on a hill line that has it" {
   set_time_limit(120s)
   for line in legs.share_of_lines(each(0..4), 4) {
