@@ -1,9 +1,7 @@
 # Notes
 
 ## Open questions
-- Should Light still stop the train against Crawl, and Firm against Full, on a steep fall? With the
-  figures given for slopes they don't, and it takes one more notch. For now the figures stand, as
-  rule 12 only asks for a stop with the throttle shut.
+None.
 
 ## What must always hold
 These hold on level lines and hill lines alike.
@@ -20,9 +18,19 @@ These hold on level lines and hill lines alike.
 11. Each vehicle feels just the slope under its middle, and that's the one the screen shows for it.
 12. With the throttle shut, any notch of the brake brings the train to rest on any slope, and holds
     it there.
+13. While the emergency brake's lock lasts, the throttle stays shut and the brake's lever stays at
+    Full, whatever is pressed.
+14. The lock lasts just 5 seconds of the journey's time. A pause or a small terminal makes it no
+    shorter and no longer.
+15. The emergency brake has no effect on how a journey runs or scores unless B is pressed.
 
 ## Other rules
 - There are 20 ticks in a second. The brake takes 30 to come fully on, and as many to come off.
+- The emergency brake is full on in the engine at the next tick. It reaches each car in turn, as rule
+  3 asks, and is full on there as soon as it arrives. It comes off as slowly as ever.
+- A key that the lock refuses does nothing later, and B doesn't start the 5 seconds again.
+- The lock's countdown rounds part seconds up. It stands still behind a pause or the record.
+- B works whenever the levers do, even at rest or just after the journey ends. It earns no demerit.
 - A coupling has one step of slack, and the buffers' springs act over the inner half of it.
 - The brake works against an open throttle. Light stops the train against Crawl, and Firm against any.
   On a steep fall, it takes Firm against Crawl, and Full against Full. On a climb, Half and Light
