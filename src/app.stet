@@ -55,7 +55,8 @@ pub fn App.tick(edit self) {
   }
 
   // The train doesn't freeze as the journey ends.
-  claim @run.train.brake.follows((old @run).train.brake, (old @controls).handle)
+  spec levers = old @controls
+  claim @run.train.brake.follows((old @run).train.brake, levers.handle, levers.is_locked())
 
   @run.tick(@controls)
   match @phase {

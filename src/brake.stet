@@ -1,5 +1,5 @@
-// The slow-acting brake. The engine's pressure creeps toward what the handle asks for, and each
-// change then travels down a pipe to the cars.
+// The slow-acting brake. The engine's pressure creeps toward what the handle asks for, or jumps to
+// full in an emergency, and each change then travels down a pipe to the cars.
 import ./consist { Vehicle, car_count, engine, vehicle_count }
 
 // How many ticks after one vehicle the brake reaches the next.
@@ -46,20 +46,26 @@ pub fn Brake.pressure(self, vehicle: Vehicle) -> Pressure {
   @pipe[vehicle * ticks_apart]
 }
 
-// This is `before` one tick later, and the engine's pressure has moved one unit toward the
-// handle's.
-pub spec fn Brake.follows(self, before: Brake, handle: Handle) -> Bool {
+// This is `before` one tick later. The engine's pressure is the Full notch's in an emergency, and
+// otherwise has moved one unit toward the handle's.
+pub spec fn Brake.follows(self, before: Brake, handle: Handle, is_emergency: Bool) -> Bool {
   now = ticks_ago(@history, 0)
   was = ticks_ago(before.history, 0)
+  crept = if was < handle.pressure { was + 1 } else { max(was - 1, handle.pressure) }
   @history.size > 0
     and @history[1..] == before.history
-    and now == if was < handle.pressure { was + 1 } else { max(was - 1, handle.pressure) }
+    and now == if is_emergency { Handle.full.pressure } else { crept }
 }
 
-pub fn Brake.tick(edit self, handle: Handle) {
-  claim @follows(old self, handle)
+pub fn Brake.tick(edit self, handle: Handle, is_emergency: Bool = false) {
+  claim @follows(old self, handle, is_emergency)
 
   for age in reverse 1..pipe_size { @pipe[age] = @pipe[age - 1] }
-  @pipe[0] += (handle.pressure - @pipe[0]).sign()
+  @pipe[0] = if is_emergency {
+    full_pressure
+  } else {
+    @pipe[0] + (handle.pressure - @pipe[0]).sign()
+  }
+
   @history = proof_only([@pipe[0]] + @history)
 }

@@ -42,3 +42,15 @@ test "the brake takes as long to come off, and the last car is the last to be fr
   expect seen[54 + 29] == [0, 6, 12, 18, 24]
   expect seen[54 + 53] == [0, 0, 0, 0, 0]
 }
+
+test "in an emergency, each vehicle's brake jumps to full when its turn comes, and no sooner" {
+  handle = each(Handle.all)
+  var brake = Brake.new()
+  for _ in 0..60 { brake.tick(handle) }
+  for tick in 0..60 {
+    brake.tick(:full, is_emergency: true)
+    for vehicle in 0..vehicle_count {
+      expect brake.pressure(vehicle) == if tick < vehicle * 6 { handle.pressure } else { 30 }
+    }
+  }
+}

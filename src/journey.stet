@@ -141,7 +141,7 @@ spec fn total_spill(cups: Cups, before: Train, after: Train) -> Int {
 }
 
 pub fn Journey.tick(edit self, controls: Controls) {
-  claim @train.brake.follows(old @train.brake, controls.handle)
+  claim @train.brake.follows(old @train.brake, controls.handle, controls.is_locked())
 
   // The train runs on the journey's own track, which is the one that's drawn.
   claim @track == old @track

@@ -203,3 +203,28 @@ test "on either climb, cars that roll back come to rest, so that their doors can
     }
   }
 }
+
+// Returns how far the engine goes before it halts, and all the tea that's spilled in the stop.
+fn stop_from(throttle: train.Throttle, controls: Controls) -> (Int, Int) {
+  var journey = Journey.new([halt(1000, [1])])
+  journey.run(Controls { throttle: :crawl }, 200)
+  journey.run(Controls { throttle }, 400)
+  expect journey.calls[0].spilled == 0
+  start = journey.train.fronts[consist.engine]
+  journey.run(controls, 100)
+  expect journey.train.is_still(consist.engine)
+  journey.run(Controls { handle: :full }, 200)
+  (journey.train.fronts[consist.engine] - start, journey.calls[0].spilled)
+}
+
+test "from 9 steps a second, Space takes about 17 steps, and the emergency brake under 12" {
+  (usual, _) = stop_from(:full, Controls { handle: :full })
+  expect (usual - 17 * units.step).abs() < units.step / 2
+  (distance, spilled) = stop_from(:full, Controls.emergency())
+  expect distance < 12 * units.step and spilled > 0
+}
+
+test "from a crawl, the emergency brake takes under 0.3 steps, and spills nothing" {
+  (distance, spilled) = stop_from(:crawl, Controls.emergency())
+  expect distance < units.step * 3 / 10 and spilled == 0
+}

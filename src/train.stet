@@ -23,7 +23,22 @@ claim every throttle: Throttle {
       and next.narrower == throttle)
 }
 
-pub data Controls { throttle: Throttle = :shut, handle: Handle = :off }
+const emergency_ticks = 5 * units.ticks_per_second
+
+type LockTicks = Int where 0 <= it <= emergency_ticks
+
+pub data Controls {
+  throttle: Throttle = :shut,
+  handle: Handle = :off,
+  // How much longer the emergency brake is locked on.
+  lock_ticks: LockTicks = 0,
+} where lock_ticks == 0 or (throttle is :shut and handle is :full)
+
+pub fn Controls.emergency() -> Controls {
+  Controls { throttle: :shut, handle: :full, lock_ticks: emergency_ticks }
+}
+
+pub fn Controls.is_locked(self) -> Bool { @lock_ticks > 0 }
 
 // Shuts the throttle and puts the brake full on, or releases the brake if that's done already.
 pub fn Controls.stopped_or_released(self) -> Controls {
@@ -170,7 +185,7 @@ pub fn Train.tick(edit self, controls: Controls, track: Track = Track {}) {
   }
 
   claim @fronts[engine] >= (old @fronts)[engine]
-  claim @brake.follows(old @brake, controls.handle)
+  claim @brake.follows(old @brake, controls.handle, controls.is_locked())
   claim @follows_if_free(old self, controls.throttle, track)
 
   // No slope moves a standing train that has the lightest notch on. Only its own springs could.
@@ -178,7 +193,7 @@ pub fn Train.tick(edit self, controls: Controls, track: Track = Track {}) {
     every vehicle: Vehicle { @is_still(vehicle) }
   }
 
-  @brake.tick(controls.handle)
+  @brake.tick(controls.handle, is_emergency: controls.is_locked())
 
   var speeds = @speeds, friction_left = @friction()
   pull(edit speeds[engine], controls.throttle)

@@ -299,3 +299,15 @@ test "on a slope, the train comes to rest unless the pull and the slope beat the
     expect (train.speeds == [0; vehicle_count]) == (push <= train.resistance())
   }
 }
+
+test "the emergency brake grips no harder than Full, once that has built up" {
+  var full = cruising(:full)
+  full.run(Controls { throttle: :full, handle: :full }, 54, endless(:steep_fall))
+  var emergency = copy full
+  expect not full.is_still(engine)
+  for _ in 0..100 {
+    full.tick(Controls { handle: :full })
+    emergency.tick(Controls.emergency())
+    expect emergency.fronts == full.fronts
+  }
+}
