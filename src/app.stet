@@ -59,6 +59,7 @@ pub fn App.tick(edit self) {
   claim @run.train.brake.follows((old @run).train.brake, levers.handle, levers.is_locked())
 
   @run.tick(@controls)
+  @controls.tick()
   match @phase {
     :driving => if @run.next_call() is none { @phase = :ending(curtain_ticks) }
     :ending(ticks) => @phase = if ticks > 1 { :ending(ticks - 1) } else { :finished }

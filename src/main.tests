@@ -110,7 +110,8 @@ fn standing_after(first: Str, gap: Duration, second: Str) -> Standing {
 test "any two keys do the same, however close together they come" {
   run_as_written()
   keys = [
-    "\x1b", "\r", " ", "\x1b[A", "\x1b[B", "\x1b[C", "\x1b[D", "w", "a", "s", "d", "p", "q", "r",
+    "\x1b", "\r", " ", "\x1b[A", "\x1b[B", "\x1b[C", "\x1b[D", "w", "a", "s", "d", "b", "p", "q",
+    "r",
   ]
   (first, second) = (each(keys), each(keys))
   apart = standing_after(first, 200ms, second)

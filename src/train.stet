@@ -40,6 +40,10 @@ pub fn Controls.emergency() -> Controls {
 
 pub fn Controls.is_locked(self) -> Bool { @lock_ticks > 0 }
 
+pub fn Controls.tick(edit self) {
+  if @is_locked() { @lock_ticks -= 1 }
+}
+
 // Shuts the throttle and puts the brake full on, or releases the brake if that's done already.
 pub fn Controls.stopped_or_released(self) -> Controls {
   stopped = Controls { throttle: :shut, handle: :full }

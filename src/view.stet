@@ -144,6 +144,8 @@ fn drive(edit game: App) {
 }
 
 fn work_levers(edit controls: Controls) {
+  if controls.is_locked() { return }
+
   if ui.is_pressed(:right) or is_letter_pressed('d') { controls.throttle = controls.throttle.wider }
   if ui.is_pressed(:left) or is_letter_pressed('a') {
     controls.throttle = controls.throttle.narrower
@@ -152,6 +154,7 @@ fn work_levers(edit controls: Controls) {
   if ui.is_pressed(:down) or is_letter_pressed('s') { controls.handle = controls.handle.harder }
   if ui.is_pressed(:up) or is_letter_pressed('w') { controls.handle = controls.handle.softer }
   if ui.is_pressed(:char(' ')) { controls = controls.stopped_or_released() }
+  if is_letter_pressed('b') { controls = Controls.emergency() }
 }
 
 fn show_briefing(edit game: App) {

@@ -1,4 +1,5 @@
 // A Session runs the view with no terminal.
+import ./brake
 import ./consist
 import ./door
 import ./driver
@@ -266,7 +267,7 @@ test "on each screen, each key does its own job and nothing else" {
 test "behind a notice, neither the levers nor the train nor the clock can move" {
   var player = player_under_way(each(app.Phase.briefing, :paused, :finished))
   before = player.app
-  player.press(each("a", "s", " ", up))
+  player.press(each("a", "s", " ", "b", "B", up))
   player.wait(3)
   player.expect_app(before)
 }
@@ -309,7 +310,7 @@ test "no run of keys breaks the game, or opens a door away from a platform" (
   moves: List<(u8, u8)>,
 ) {
   set_time_limit(120s)
-  keys = ["d", "d", "a", "s", "w", " ", "p", "r", "\r"]
+  keys = ["d", "d", "a", "s", "w", " ", "b", "p", "r", "\r"]
   var player = player_at(each(-9, -7), [1, 2, 3, 4])
   for (key, ticks) in moves.first_items(20) {
     player.press(keys[key % keys.size])
@@ -501,7 +502,25 @@ test "without room, Q quits and no other key does anything, whichever screen was
     (:ending(5), :finished),
     (:finished, :finished),
   )
-  key = each("q", "Q", "\r", "\x1b", " ", "p", "r", "h", "w", "a", "s", "d", up, down, left, right)
+  key = each(
+    "q",
+    "Q",
+    "\r",
+    "\x1b",
+    " ",
+    "p",
+    "r",
+    "h",
+    "w",
+    "a",
+    "s",
+    "d",
+    "b",
+    up,
+    down,
+    left,
+    right,
+  )
   var player = player_under_way(phase), untouched = player_under_way(phase_after)
   player.resize(each((1, 1), (79, 24)))
   player.press(key)
@@ -528,7 +547,9 @@ type Rows = Int where 1 <= it <= 50
 
 test "resizing never changes how a journey goes" (moves: List<(u8, u8, Columns, Rows)>) {
   set_time_limit(120s)
-  keys = ["d", "d", "a", "s", "w", " "]
+
+  // B's lock outlasts these short runs, so they're tried without it too.
+  keys = each("ddasw ", "ddasw b").chars.map(key => "{key}")
   var player = player_at(-9, [1, 2, 3, 4]), steady = player_at(-9, [1, 2, 3, 4])
   for (key, ticks, columns, rows) in moves.first_items(12) {
     player.press(keys[key % keys.size])
@@ -637,4 +658,145 @@ test "any size with room shows a hill line's slopes, beside all that's needed to
   expect screen.count("↗↗") == 4  // Three vehicles have it, and so does the post.
   expect screen.count("▗▄▄▄▄▄▄▄▄▖") == 4
   player.expect_to_see(["█░░█▄▟▄██▖", "Due in", "Approach", "[Half]", "[Off]"])
+}
+
+// A player who has driven line 7 on Half for 3 seconds, and has just pressed B.
+fn player_in_emergency(terrain: Terrain = :level, size: (Int, Int) = (80, 24)) -> Player {
+  var player = Player.new(size)
+  player.app = App.new(7, :driving, terrain)
+  player.press("dd")
+  player.wait(3 * 20)
+  player.press("b")
+  player
+}
+
+fn locked_for(ticks: Int) -> Controls {
+  Controls { throttle: :shut, handle: :full, lock_ticks: ticks }
+}
+
+fn Player.engine_pressure(self) -> Int { @app.run.train.brake.pressure(consist.engine) }
+
+test "B shuts off and brakes at once, wherever the levers were, and even as the journey ends" {
+  var player = player_under_way(each(app.Phase.driving, :ending(5)), each(Terrain.all))
+  player.app.controls = Controls {
+    throttle: each(train.Throttle.all),
+    handle: each(brake.Handle.all),
+  }
+
+  player.press(each("b", "B"))
+  expect player.app.controls == locked_for(100) and player.engine_pressure() == 20
+  player.wait(1)
+  expect player.engine_pressure() == 30
+}
+
+test "the lock refuses every lever's key for 100 ticks, and none of them counts later" {
+  var player = player_in_emergency()
+  key = each("w", "a", "s", "d", "W", "D", up, down, left, right, " ", "b", "B")
+  for ticks_left in reverse 1..=100 {
+    player.press(key)
+    expect player.app.controls == locked_for(ticks_left)
+    player.wait(1)
+  }
+
+  player.wait(20)
+  expect player.app.controls == Controls { handle: :full } and player.engine_pressure() == 30
+}
+
+test "as soon as the lock ends, Space releases the brake, which comes off as slowly as ever" {
+  var player = player_in_emergency()
+  player.wait(2 * 20)
+  player.press("{right}{up} b")
+  player.wait(3 * 20)
+  player.expect_to_see(["[Shut]", "[Full]"])
+  player.press(" ")
+  player.expect_to_see(["[Shut]", "[Off]"])
+  for pressure in reverse 0..30 {
+    player.wait(1)
+    expect player.engine_pressure() == pressure
+  }
+}
+
+test "neither a pause nor a small terminal changes how long the lock lasts" {
+  var player = player_in_emergency()
+  player.wait(2 * 20)
+  if each(true, false) { player.press("p") } else { player.resize((80, 12)) }
+  player.wait(10 * 20)
+  player.resize((80, 24))
+  expect player.app.phase is :paused
+  player.press("\r")
+  expect player.app.controls == locked_for(60)
+  player.wait(59)
+  player.press(right)
+  expect player.app.controls == locked_for(1)
+  player.wait(1)
+  player.press(right)
+  expect player.app.controls.throttle is :crawl
+}
+
+test "a new journey has no lock" {
+  (phase, key) =
+    each((app.Phase.paused, "r"), (:finished, "r"), (:finished, "\r"), (:finished, "h"))
+  var player = player_in_emergency()
+  player.wait(2 * 20)
+  player.app.phase = phase
+  _ = player.screen()
+  player.press("{key}{right}")
+  expect player.app.controls == Controls { throttle: :crawl }
+}
+
+test "B on the briefing or the pause does nothing once the journey goes on" {
+  var player = Player.new(phase: :briefing)
+  for keys in ["b\r", "pB\r"] {
+    player.press(keys)
+    player.wait(1)
+    expect player.app.phase is :driving and player.app.controls == Controls {}
+  }
+}
+
+test "B at rest leaves a door open, and the record as it would have been" {
+  var player = Player.new(line: 7)
+  player.app = App.new(7, :driving, each(Terrain.all))
+  car = player.app.run.calls[0].station.cars[0]
+  while player.app.run.calls[0].door(car) is not :open(_)
+      or player.app.run.train.speeds.any(speed => speed != 0) {
+    player.app.controls = driver.choose_controls(player.app.run, player.app.controls)
+    player.app.tick()
+  }
+
+  var without = copy player.app
+  expect without.controls == Controls { handle: :full }
+  player.press("b")
+  for _ in 0..120 {
+    player.wait(1)
+    without.tick()
+    expect player.app.run.calls == without.run.calls
+  }
+
+  expect player.app.run.calls[0].door(car) is :alighted
+}
+
+// Presses these keys on line 7, one every half a second, over and over. Returns where the train
+// ends up, and its record's totals.
+fn outcome_of(keys: Str, terrain: Terrain) -> (List<Int>, Text) {
+  var player = Player.new()
+  player.app = App.new(7, :driving, terrain)
+  while player.app.phase is :driving {
+    for key in keys.chars {
+      player.press("{key}")
+      for _ in 0..10 { player.app.tick() }
+    }
+  }
+
+  lines = record.lines(player.app.run.calls)
+  totals = lines.first_where(line => line.starts_with("In all")) else panic("there are no totals")
+  (copy player.app.run.train.fronts[..], totals.words().list().join(" "))
+}
+
+// The figures are from the game as it was before it had an emergency brake.
+test "a journey without B runs and scores as it always has" {
+  keys = "dddxxxxxxxxxssswwwxxxx xxxxxxxx dxxxa"
+  expect outcome_of(keys, :level)
+    == ([14_402_145, 14_272_148, 14_142_148, 14_012_152, 13_882_156], "In all on time 9 100 spoons")
+  expect outcome_of(keys, :hills)
+    == ([14_450_027, 14_320_030, 14_190_038, 14_060_039, 13_930_045], "In all on time 9 89 spoons")
 }
