@@ -16,6 +16,9 @@ const muted = Style { dim: true }
 const gauge_pitch = 12
 const gauge_columns = 10
 
+// This is just past the last notch of the brake's lever.
+const lock_column = 45
+
 const tea_levels = ["_", "▁", "▂", "▃", "▄", "▅", "▆", "▇", "█"]
 
 pub fn draw(edit frame: Frame, run: Journey, controls: Controls) {
@@ -40,6 +43,11 @@ pub fn draw(edit frame: Frame, run: Journey, controls: Controls) {
     Int(controls.handle),
     :cyan,
   )
+
+  if controls.is_locked() {
+    seconds = controls.lock_ticks.ceil_div(units.ticks_per_second)
+    frame.put(lock_column, 5, "Emergency {seconds} s", Style { color: :red, bold: true })
+  }
 
   speed = units.in_steps(train.speeds[engine] * units.ticks_per_second)
   frame.put(gauge_column(engine), 4, "{speed} steps a second", Style {})

@@ -80,3 +80,16 @@ test "each vehicle's mark changes just as its own middle reaches the change" {
 test "a level line's labels have no marks" {
   expect labels(Journey.new(route.generate(7))) == "Car 4 Car 3 Car 2 Car 1 Engine"
 }
+
+test "the lock counts down in red beside the brake's lever, and changes nothing else" {
+  (lock_ticks, seconds) = each((100, 5), (81, 5), (80, 4), (41, 3), (21, 2), (20, 1), (1, 1))
+  (run, countdown) = (Journey.new([]), "Emergency {seconds} s")
+  controls = Controls { handle: :full, lock_ticks }
+  (locked, free) = (panel(run, controls), panel(run, Controls { handle: :full }))
+  expect locked[..5] == free[..5] and free[5].trim_end().ends_with("[Full]")
+  expect locked[5].trim_end() == "{free[5].trim_end()}  {countdown}"
+
+  var frame = Frame.new((80, rows))
+  draw(edit frame, run, controls)
+  expect frame.runs()[5].any(part => part.text == countdown and part.style.color is :red)
+}

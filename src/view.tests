@@ -706,6 +706,7 @@ test "as soon as the lock ends, Space releases the brake, which comes off as slo
   var player = player_in_emergency()
   player.wait(2 * 20)
   player.press("{right}{up} b")
+  player.expect_to_see(["[Shut]", "[Full]", "Emergency 3 s"])
   player.wait(3 * 20)
   player.expect_to_see(["[Shut]", "[Full]"])
   player.press(" ")
@@ -724,7 +725,7 @@ test "neither a pause nor a small terminal changes how long the lock lasts" {
   player.resize((80, 24))
   expect player.app.phase is :paused
   player.press("\r")
-  expect player.app.controls == locked_for(60)
+  expect player.app.controls == locked_for(60) and player.screen().contains("Emergency 3 s")
   player.wait(59)
   player.press(right)
   expect player.app.controls == locked_for(1)
@@ -799,4 +800,26 @@ test "a journey without B runs and scores as it always has" {
     == ([14_402_145, 14_272_148, 14_142_148, 14_012_152, 13_882_156], "In all on time 9 100 spoons")
   expect outcome_of(keys, :hills)
     == ([14_450_027, 14_320_030, 14_190_038, 14_060_039, 13_930_045], "In all on time 9 89 spoons")
+}
+
+test "the screen counts the lock down from 5, and then shows no more of it" {
+  var player = player_in_emergency()
+  player.expect_to_see(["[Shut]", "[Full]", "Emergency 5 s"])
+  player.wait(1)
+  player.expect_to_see(["··········  ··········  ··········  ··········  ━━━━━━━━━━"])
+  player.wait(19)
+  player.expect_to_see(["Emergency 4 s"])
+  player.wait(79)
+  player.expect_to_see(["Emergency 1 s"])
+  player.wait(1)
+  expect not player.screen().contains("Emergency")
+}
+
+test "at 80 by 20 on a hill line, the countdown covers neither lever nor the speed" {
+  var player = player_in_emergency(:hills, (80, 20))
+  speed = units.in_steps(player.app.run.train.speeds[consist.engine] * 20)
+  player.expect_to_see([
+    " Throttle [Shut]    Crawl    Half     Full                {speed} steps a second",
+    " Brake     Off      Light    Firm    [Full]  Emergency 5 s",
+  ])
 }
