@@ -31,12 +31,17 @@ the journey stays paused until you carry on.
 | → ← or D A | Opens and closes the throttle: Shut, Crawl, Half, Full |
 | ↓ ↑ or S W | Applies and eases the brake: Off, Light, Firm, Full |
 | Space | Shuts the throttle and brakes fully. Pressed again, it releases the brake |
+| B | The emergency brake. Shuts the throttle, brakes fully at once, and locks the levers for 5 seconds |
 | P, Esc or Q | Pauses. From there, R starts again and Q quits |
 | H | On the briefing or the record, swaps between the level line and the hill line |
 
 There's no reverse, so take the doors in order from the front. On a level line, start on Half, slow
 down on Light, crawl up to the platform, and press Space early: about half a step for car 1, and two
 steps for car 4.
+
+B is a last resort. From 9 steps a second on the level, it stops the engine in about 11 steps where
+Space takes 17, and spills more tea. The cars still get the brake one after another. When the lock
+ends, the levers stay at Shut and Full until you move them.
 
 ## Hill lines
 Hill line 7 has line 7's stations, distances and passengers, with 4 more seconds for each station.

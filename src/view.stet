@@ -21,14 +21,14 @@ const escape_delay = 60ms
 const key_style = Style { color: :cyan }
 
 const aim_and_keys = """
-  Each platform is one step wide. Stop each waiting
-  passenger's door beside it, and keep that car still
-  until they're off. There's no reverse, so take the doors
-  in order from the front.
+  Stop each waiting passenger's door at the platform, just
+  one step wide, and keep that car still till they're off.
+  There's no reverse, so take the doors front to back.
 
     → ←  or  D A    open and close the throttle
     ↓ ↑  or  S W    apply and ease the brake
     Space           shut off and brake hard, or release
+    B               emergency brake, locked on for 5 s
   """
 
 const level_advice = """
@@ -132,7 +132,10 @@ fn draw_journey(game: App) {
   })
 
   ui.canvas(height: :fixed(cab.rows), (edit frame) => cab.draw(edit frame, game.run, game.controls))
-  ui.label(" ←→ throttle   ↓↑ brake   Space stop/release   P pause or quit", style: key_style)
+  ui.label(
+    " ←→ throttle   ↓↑ brake   Space stop/release   B emergency   P pause or quit",
+    style: key_style,
+  )
 }
 
 fn drive(edit game: App) {

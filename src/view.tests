@@ -823,3 +823,19 @@ test "at 80 by 20 on a hill line, the countdown covers neither lever nor the spe
     " Brake     Off      Light    Firm    [Full]  Emergency 5 s",
   ])
 }
+
+test "at 80 by 20, the briefing, the pause and the line of keys each list B, and show whole" {
+  terrain = each(Terrain.all)
+  var player = Player.new((80, 20))
+  player.app = App.new(7, :briefing, terrain)
+  for (keys, last_line) in [("", "Enter drive"), ("\rp", "Enter carry on")] {
+    player.press(keys)
+    player.expect_to_see(briefing(terrain).lines())
+    player.expect_to_see(["B               emergency brake", last_line, "╰{"─".repeat(62)}╯"])
+  }
+
+  player.press("\r")
+  player.expect_to_see([
+    "←→ throttle   ↓↑ brake   Space stop/release   B emergency   P pause or quit",
+  ])
+}

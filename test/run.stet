@@ -43,6 +43,8 @@ fn main() {
   wait_for(terminal, edit screen, "Paused on line")
   terminal.add("\r".bytes)
   wait_for(terminal, edit screen, "steps to go")
+  terminal.add("b".bytes)
+  wait_for(terminal, edit screen, "Emergency")
   terminal.add("q".bytes)
   wait_for(terminal, edit screen, "Paused on line")
   terminal.add("q".bytes)
