@@ -31,6 +31,8 @@ pub data App {
 }
 
 pub fn App.new(line: u32, phase: Phase, terrain: Terrain = :level) -> App {
+  claim result.controls == Controls { throttle: :shut, handle: :off, lock_ticks: 0 }
+
   stations = match terrain {
     :level => route.generate(line)
     :hills => route.generate_hills(line)
@@ -57,6 +59,10 @@ pub fn App.tick(edit self) {
   // The train doesn't freeze as the journey ends.
   spec levers = old @controls
   claim @run.train.brake.follows((old @run).train.brake, levers.handle, levers.is_locked())
+
+  // Each tick of the journey takes one off the lock, and moves neither lever.
+  claim @controls.lock_ticks == max(levers.lock_ticks - 1, 0)
+  claim @controls.throttle == levers.throttle and @controls.handle == levers.handle
 
   @run.tick(@controls)
   @controls.tick()

@@ -86,6 +86,29 @@ pub fn show(edit game: App, size: (Int, Int)) {
     ui.is_pressed returned true
   }
 
+  // The journey's time passes only by its ticks, and nobody starts a new one while driving.
+  claim App.tick called or App.new called or identical(game.run, before.run)
+  claim if before.phase is :driving | :ending(_) { App.new never called }
+
+  // Whatever is pressed, the lock holds the levers, and runs down by just those ticks.
+  claim if App.new never called and before.controls.lock_ticks > App.tick.calls.size {
+    game.controls.throttle is :shut
+      and game.controls.handle is :full
+      and game.controls.lock_ticks == before.controls.lock_ticks - App.tick.calls.size
+  }
+
+  // B starts a lock of 5 seconds. Without it, the driver is never locked out for any longer.
+  claim if ui.is_pressed(:char('b')) returned true or ui.is_pressed(:char('B')) returned true {
+    game.controls == Controls { throttle: :shut, handle: :full, lock_ticks: 5 * 20 }
+  } else {
+    game.controls.lock_ticks <= max(before.controls.lock_ticks - App.tick.calls.size, 0)
+  }
+
+  // B counts whenever the levers are free.
+  claim if has_room and before.phase is :driving | :ending(_) and before.controls.lock_ticks == 0 {
+    ui.is_pressed(:char('b')) called
+  }
+
   (columns, rows) = size
   if columns < min_columns or rows < min_rows {
     game.pause()
