@@ -71,10 +71,16 @@ These hold however the train is driven.
   and a waiting passenger's opens as soon as that's so.
 - **Couplings.** None stretches beyond its slack, and no car runs into the one ahead.
 - **The brake.** Each car's has the pressure that the vehicle ahead had a fixed number of ticks
-  before, and the engine's moves toward the handle's by one unit a tick. With no buffer or coupling
-  acting, only the engine is pulled, and each vehicle feels just its own pressure, the rolling drag
-  and the slope under its middle. A train that's bunched or taut, as it usually is when moving, is
-  only tested, and so is one whose engine is being kept from rolling backward.
+  before. The engine's is Full's at every tick of the emergency brake's lock, and otherwise moves
+  toward the handle's by one unit a tick. With no buffer or coupling acting, only the engine is
+  pulled, and each vehicle feels just its own pressure, the rolling drag and the slope under its
+  middle. A train that's bunched or taut, as it usually is when moving, is only tested, and so is
+  one whose engine is being kept from rolling backward.
+- **The emergency brake.** Whenever the levers are free, B locks them at Shut and Full for 5 seconds'
+  worth of ticks. Nothing else starts a lock, and a new journey has none. Until it's over, no key
+  moves the levers, and it runs down by one for each tick of the journey and in no other way, so a
+  pause or a small terminal doesn't change it. Its ending moves neither lever. The countdown on the
+  screen is only tested, and so is that a refused key does nothing later.
 - **Slopes.** Each station's lies where this page says, and a level line has none. The throttle never
   slows the engine, and the engine never rolls backward. With the throttle shut, at least Light on
   every vehicle, and no buffer or coupling acting, each vehicle slows down on any slope, and a
@@ -117,6 +123,8 @@ gains and the limit on a jolt. Tests check those.
   the game. On hill lines it also foresees just where Space would stop the train. The tests drive
   each leg on some hill line, and the shortest on every slope, coming from every other.
   slow/hill_legs.sh does that for them all.
+- **That a journey without B is as it was** before there was an emergency brake. One level journey and
+  one on hills are compared with the figures from then.
 - **The feel of the train:** the bunching, the rebound and the stopping distances.
 - **That the train comes to rest** just when its brakes beat its pull, at each setting of the levers.
   A slope adds to the pull or takes from it, and NOTES.md has the one setting that's too close to
@@ -124,7 +132,7 @@ gains and the limit on a jolt. Tests check those.
 - **The screens.** Tests read the drawn picture for each kind of door, every platform of a line, the
   ruler, the gauges, the smoke, the slopes' names, marks, track and posts, the record and the request
   for room. They find the whole train, the clock, the ruler, both levers and the slopes at 16 sizes
-  from 80 by 20 up. The only color that they check is a waiting door's.
+  from 80 by 20 up. The only colors that they check are a waiting door's and the countdown's.
 - **The keys** on each screen and in quick pairs, the timetable, and starting, resizing and quitting
   on a terminal.
 
