@@ -70,21 +70,21 @@ These hold however the train is driven.
 - **Doors.** A door is open only while its own car is still and its doorway overlaps the platform,
   and a waiting passenger's opens as soon as that's so.
 - **Couplings.** None stretches beyond its slack, and no car runs into the one ahead.
-- **The brake.** Each car's has the pressure that the vehicle ahead had a fixed number of ticks
-  before. The engine's is Full's at every tick of the emergency brake's lock, and otherwise moves
-  toward the handle's by one unit a tick. With no buffer or coupling acting, only the engine is
-  pulled, and each vehicle feels just its own pressure, the rolling drag and the slope under its
-  middle. A train that's bunched or taut, as it usually is when moving, is only tested, and so is
-  one whose engine is being kept from rolling backward.
-- **The emergency brake.** Whenever the levers are free, B locks them at Shut and Full for 5 seconds'
-  worth of ticks. Nothing else starts a lock, and a new journey has none. Until it's over, no key
-  moves the levers, and it runs down by one for each tick of the journey and in no other way, so a
-  pause or a small terminal doesn't change it. Its ending moves neither lever. The countdown on the
-  screen is only tested, and so is that a refused key does nothing later.
-- **Slopes.** Each station's lies where this page says, and a level line has none. The throttle never
-  slows the engine, and the engine never rolls backward. With the throttle shut, at least Light on
-  every vehicle, and no buffer or coupling acting, each vehicle slows down on any slope, and a
-  standing train stays put. That a bunched or taut train stops and stays is only tested.
+- **The brake.** Each car's brake has the pressure that the vehicle ahead had a fixed number of ticks
+  before. The engine's is full on throughout the emergency brake's lock. Otherwise it moves toward
+  the lever's setting by one unit a tick.
+- **The emergency brake.** While you're driving, B locks the levers at Shut and Full, and nothing else
+  does. The lock lasts 5 seconds of the journey's time, so a pause or a small terminal doesn't change
+  it. Until it's over, no key moves the levers. These parts are only tested: a capital B works too,
+  a refused key does nothing later, the levers stay put when the lock ends, starting again clears
+  the lock, and the screen counts it down.
+- **Slopes.** Each station's slope lies where this page says. The throttle never slows the engine, and
+  the engine never rolls backward.
+- **Pulling and stopping.** Only the engine is pulled. Each vehicle feels just its own brake, the
+  rolling drag and the slope under its middle. With the throttle shut and at least Light on every
+  vehicle, each one slows down on any slope, and a standing train stays put. All this is proved only
+  while no buffer or coupling is acting, and the engine isn't being kept from rolling backward. A
+  moving train is usually bunched or taut, and then it's only tested.
 - **The levers.** Each notch of the brake has more pressure than the last, and each of the throttle
   has more pull and a higher top speed.
 - **Passengers.** Each one that a station lists starts aboard, and is counted once, as off or as
@@ -95,25 +95,25 @@ These hold however the train is driven.
   over the limit. What it loses is put down to the next station, and the record's total is the sum
   of the stations'. The cups are topped up as each station is finished with, and at no other time.
 - **The record** adds up each station's whole seconds of lateness and its missed doors. The verdict
-  is "Flawless" just when there are none of either, and no tea was spilled. The other verdicts and
-  the printing of the figures are only tested.
-- **The picture.** The columns worked out for a stopped car's door overlap the platform's just when
-  the two really overlap, and no door's or vehicle's are off the side of an 80-column screen. The
-  distance to go is the least that would bring the door to the platform. The engine keeps its
-  column, and the ground and the platforms slide by as far as it goes, to within a column, and never
-  the wrong way. The column under a stopped vehicle's middle shows the step of track that it's on.
-  Drawing all of these is only tested.
+  is "Flawless" just when there are none of either, and no tea was spilled. What each fault costs in
+  demerits, the other verdicts and the printing of the figures are only tested.
+- **The picture.** A stopped car's door lines up with the platform just when the two really overlap,
+  and a stopped vehicle's middle is over the step of track that it's really on. The whole train fits
+  in 80 columns. The engine keeps its column, while the ground and the platforms slide by as far as
+  it goes, to within a column, and never the wrong way. The distance to go is the least that would
+  bring the door to the platform. These are proved of the positions that are worked out. Drawing them
+  is only tested.
 - **A small terminal.** Under 80 columns or 20 rows, nothing about the journey or the levers
   changes, whatever is pressed. A journey that was being driven is paused, and one that had ended
   goes to its record. No other size pauses it. The briefing, a pause and the record stay as they are
   until a key is pressed. Reading the terminal's size is only tested, and so is that a key pressed
   without room does nothing later.
 - **The line** has five stations, which are more than a train's length apart. Its hill line has the
-  same ones, each with a slope and 4 more seconds. That the five slopes differ, and can come in any
-  order, is only tested.
+  same ones, each with a slope and 4 more seconds. These parts are only tested: a level line has no
+  slopes, a hill line's five differ and can come in any order, and you get the line that you ask for.
 
-The proofs take the game's numbers as given, such as the brake's 6 ticks, a door's 24, the slopes'
-gains and the limit on a jolt. Tests check those.
+The proofs take the game's numbers as given, such as 20 ticks to a second, the brake's 6 ticks, a
+door's 24, the slopes' gains and the limit on a jolt. Tests check those.
 
 ## What's only tested
 - **That a journey can be flawless.** A scripted driver makes no mistake on any of the 4,536 legs
