@@ -42,3 +42,55 @@ I found no bug in the emergency brake, the doors or the record, and one small on
   A capital B was ignored, the brake was released as the lock ended, R kept the lock, a level line had
   slopes, a hill line had another number's stations, and a missed door cost 3 demerits. The program
   has none of these faults, and there's a test of each rule.
+
+## 2027-01-08, at 50e8094 (a second look, where the review above didn't go)
+I found one small bug, in the advice for climbs. The code hasn't changed since the review above, so
+its bug and its questions still stand.
+
+### Bugs
+1. **On a climb, releasing the brake can move the engine forward, and lose the door that it's meant
+   to save.**
+   - Input: run `tmp/main --line 134 --hills`, whose first station is on a climb. Press Enter, D, D and
+     D, and press B just as car 1's door has 8.6 steps to go. Ten seconds later the train is at rest,
+     and the door is 0.7 steps past, with its passenger still waiting. Press Space, which releases the
+     brake and leaves the throttle shut.
+   - Right answer: the engine stays put, car 1 rolls back to the platform, and the passenger gets off.
+     README.md says of a climb, "If a door is a little past, release the brake with the throttle shut.
+     The engine stands, and the cars roll back until their couplings are taut."
+   - What it did: the engine moved up the climb, with "0.1 steps a second" showing at Shut and Off.
+     After 1.7 seconds the door was missed, which costs 30 demerits.
+   - It's minor, since the engine goes under a tenth of a step, so only a door at the very edge of
+     reach is lost. That was 13 of 848 overshoots from full speed, on 86 lines, after B, Space or Firm.
+     I never saw it on a steep climb, or after a stop from Crawl or Half. The owner may want the train
+     as it is, and the sentence changed.
+
+### For the owner to decide
+- **A held Space can release the brake.** Each repeat of the key swaps between Full and Off, so it's
+  luck which one a driver who leans on it is left with. A held Q likewise pauses and then quits.
+- **On a climb, the screen advises giving up a door that could be saved.** It says "If it won't spring
+  back, drive on", as it does on the level, while the briefing says to release the brake. Releasing
+  it let the passenger off in 3,736 of 3,856 overshoots on the two climbs.
+- **The journey runs on unseen while the terminal takes no output,** as over a stalled connection. On
+  line 7 at Full, I held the output for 25 seconds, and Narrowly had gone by when the picture came
+  back. A small terminal pauses the game, so that nobody loses a door that they couldn't see.
+- With its input from a pipe or from /dev/null, the program rightly refuses to start, but the reason
+  that it gives is "the path or the operation is invalid".
+
+### What I tried
+- **README.md's advice:** rolling back on both climbs, for each car, from three speeds and after each
+  way of braking. Besides the bug, 116 of those 3,856 doors rolled through to stop short, where Crawl
+  can try again. On the level, Half, Light, Crawl and an early Space set the passenger down with no tea
+  spilled in all 1,932 approaches for cars 1 and 4. Starting again on Crawl spilled none on any slope.
+- **That old journeys are unchanged:** 300 level lines, driven at random without B, match the game from
+  before hills, and 300 hill lines match the game from before B. I compared every position at every
+  tick, and the records.
+- **slow/hill_legs.sh,** which the gate doesn't run. It passes.
+- **Time and memory:** the clock was right to the second after three minutes on a busy machine, and
+  memory stayed near 3 MB. A pause uses no CPU, and SIGSTOP costs no time.
+- **The terminal:** a resize while suspended, `bg`, `kill` while suspended, only one dimension
+  reported, TERM as dumb, vt100 or unset, the C locale and NO_COLOR. At 40 moments of a journey, the
+  picture's text was the same as after a full repaint.
+- **Keys and options:** the arrows' other encoding, Shift and an arrow, function keys, focus reports,
+  Ctrl-S, Ctrl-D and Ctrl-\, Esc after repeated resizes, and malformed or repeated options.
+
+I didn't check what README.md calls proved, since the review above did.
