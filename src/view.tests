@@ -839,3 +839,64 @@ test "at 80 by 20, the briefing, the pause and the line of keys each list B, and
     "←→ throttle   ↓↑ brake   Space stop/release   B emergency   P pause or quit",
   ])
 }
+
+test "a held Space keeps the brake on, and stops the train just where one tap does" {
+  var player = Player.new(line: 7)
+  player.press("dd")
+  player.wait(6 * 20)
+  start = player.app.run.train.fronts[consist.engine]
+  player.press(" ")
+  var tapped = copy player.app
+  for _ in 0..200 { tapped.tick() }
+
+  // The key repeats after half a second, and then 30 times a second until 1 or 3 have gone by.
+  player.wait(10)
+  for _ in 0..each(15, 16, 75, 76) {
+    player.press(" ")
+    player.expect_to_see(["[Shut]", "[Full]"])
+    player.session.advance(1s / 30)
+  }
+
+  player.wait(100)
+  expect player.app.run.train.fronts == tapped.run.train.fronts
+  expect (tapped.run.train.fronts[consist.engine] - start - 5 * units.step).abs() < units.step / 2
+}
+
+test "Space releases only three quarters of a second after the last, and other keys work at once" {
+  var player = Player.new(line: 7)
+  for (ticks, notch) in [
+    (0, "[Full]"),
+    (14, "[Full]"),
+    (14, "[Full]"),
+    (15, "[Off]"),
+    (2, "[Full]"),
+  ] {
+    player.wait(ticks)
+    player.press(" ")
+    player.expect_to_see(["[Shut]", notch])
+  }
+
+  player.press(up)
+  player.expect_to_see(["[Shut]", "[Firm]"])
+}
+
+test "a pause doesn't count toward the time between two Spaces" {
+  var player = Player.new(line: 7)
+  player.press(" ")
+  player.wait(4)
+  player.press("p")
+  player.wait(10 * 20)
+  player.press("\r ")
+  expect player.app.phase is :driving and player.app.controls == Controls { handle: :full }
+}
+
+test "a Space that the lock refuses doesn't hold up the next" {
+  var player = Player.new(line: 7)
+  player.press("b")
+  player.wait(98)
+  player.press(" ")
+  expect player.app.controls == locked_for(2)
+  player.wait(4)
+  player.press(" ")
+  expect player.app.controls == Controls {}
+}
