@@ -900,3 +900,29 @@ test "a Space that the lock refuses doesn't hold up the next" {
   player.press(" ")
   expect player.app.controls == Controls {}
 }
+
+type Gap = Int where 0 <= it <= 20
+
+test "whatever comes between them, only a Space that's 15 ticks after the last can release" (
+  moves: List<(u8, Gap)>,
+) {
+  set_time_limit(120s)
+
+  // B's lock outlasts most of these runs, so they're tried without it too.
+  keys = each("    dawsp", "    dawspb").chars.map(key => "{key}")
+  var player = Player.new(), ticks_driven = 0, last_space: Int? = none
+  for (choice, gap) in moves.first_items(20) {
+    (key, before) = (keys[choice % keys.size], player.app.controls)
+    player.press(key)
+    is_driving = player.app.phase is :driving
+    if key == " " and is_driving and not before.is_locked() {
+      is_soon = last_space is some(then) and ticks_driven - then < 15
+      releases = before == Controls { handle: :full } and not is_soon
+      expect player.app.controls == Controls { handle: if releases { :off } else { :full } }
+      last_space = ticks_driven
+    }
+
+    player.wait(gap)
+    if is_driving { ticks_driven += gap }
+  }
+}
