@@ -23,12 +23,18 @@ These hold on level lines and hill lines alike.
 14. The lock lasts just 5 seconds of the journey's time. A pause or a small terminal makes it no
     shorter and no longer.
 15. The emergency brake has no effect on how a journey runs or scores unless B is pressed.
+16. Once Space has put the brake on, no run of Spaces under three quarters of a second apart, in the
+    journey's time, takes it off.
+17. A journey and its record depend only on the line, and on how the levers are set at each tick.
 
 ## Other rules
 - There are 20 ticks in a second. The brake takes 30 to come fully on, and as many to come off.
 - The emergency brake is full on in the engine at the next tick. It reaches each car in turn, as rule
   3 asks, and is full on there as soon as it arrives. It comes off as slowly as ever.
 - A key that the lock refuses does nothing later, and B doesn't start the 5 seconds again.
+- The time between two Spaces is counted in whole ticks, and it takes 15 to release the brake. So by
+  the wall clock, a gap between 0.7 and 0.75 seconds can go either way. A Space that the lock refuses
+  doesn't count, and nor does one on another screen or in an earlier journey.
 - The lock's countdown rounds part seconds up. It stands still behind a pause or the record.
 - B works whenever the levers do, even at rest or just after the journey ends. It earns no demerit.
 - A coupling has one step of slack, and the buffers' springs act over the inner half of it.

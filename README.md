@@ -30,7 +30,7 @@ the journey stays paused until you carry on.
 |-|-|
 | → ← or D A | Opens and closes the throttle: Shut, Crawl, Half, Full |
 | ↓ ↑ or S W | Applies and eases the brake: Off, Light, Firm, Full |
-| Space | Shuts the throttle and brakes fully. Pressed again, it releases the brake |
+| Space | Shuts the throttle and brakes fully. Pressed again after three quarters of a second, it releases the brake |
 | B | The emergency brake. Shuts the throttle, brakes fully at once, and locks the levers for 5 seconds |
 | P, Esc or Q | Pauses. From there, R starts again and Q quits |
 | H | On the briefing or the record, swaps between the level line and the hill line |
@@ -38,6 +38,12 @@ the journey stays paused until you carry on.
 There's no reverse, so take the doors in order from the front. On a level line, start on Half, slow
 down on Light, crawl up to the platform, and press Space early: about half a step for car 1, and two
 steps for car 4.
+
+Space releases the brake only if the last Space was at least three quarters of a second before, in
+the journey's time. Any sooner, it sets the levers to Shut and Full, or leaves them there, so holding
+it down keeps the brake on. The other lever keys work at once. A held key can't be told from quick
+presses, so if your keyboard waits longer than that before repeating, its first repeat releases the
+brake, and the next puts it back on.
 
 B is a last resort. From 9 steps a second on the level, it stops the engine in about 11 steps where
 Space takes 17, and spills more tea. The cars still get the brake one after another. When the lock

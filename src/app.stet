@@ -7,6 +7,12 @@ import ./units { ticks_per_second }
 // The last passenger's exit stays on the screen for this long before the record covers it.
 const curtain_ticks = 2 * ticks_per_second
 
+// A held key can't be told from quick presses, so a Space that follows another by less than this
+// never releases the brake. It's longer than most keyboards wait before they repeat.
+const release_delay = 3 * ticks_per_second / 4
+
+type ReleaseWait = Int where 0 <= it <= release_delay
+
 pub type Phase =
   | briefing
   | driving
@@ -25,6 +31,8 @@ pub data App {
   terrain: Terrain = :level,
   run: Journey,
   controls: Controls = Controls {},
+  // The ticks until Space can release the brake again.
+  release_wait: ReleaseWait = 0,
   phase: Phase,
   // Whether the terminal is too small, or was a moment ago.
   was_cramped: Bool = false,
@@ -50,6 +58,14 @@ pub fn App.pause(edit self) {
   }
 }
 
+// Shuts the throttle and puts the brake full on. If that's done already, it releases the brake,
+// unless it was last called too recently.
+pub fn App.stop_or_release(edit self) {
+  stopped = Controls { throttle: :shut, handle: :full }
+  @controls = if @controls == stopped and @release_wait == 0 { Controls {} } else { stopped }
+  @release_wait = release_delay
+}
+
 pub fn App.tick(edit self) {
   // The journey goes on until everyone is off or missed, however late it is, and no longer.
   claim if (old @phase) is :driving {
@@ -66,6 +82,7 @@ pub fn App.tick(edit self) {
 
   @run.tick(@controls)
   @controls.tick()
+  if @release_wait > 0 { @release_wait -= 1 }
   match @phase {
     :driving => if @run.next_call() is none { @phase = :ending(curtain_ticks) }
     :ending(ticks) => @phase = if ticks > 1 { :ending(ticks - 1) } else { :finished }

@@ -44,12 +44,6 @@ pub fn Controls.tick(edit self) {
   if @is_locked() { @lock_ticks -= 1 }
 }
 
-// Shuts the throttle and puts the brake full on, or releases the brake if that's done already.
-pub fn Controls.stopped_or_released(self) -> Controls {
-  stopped = Controls { throttle: :shut, handle: :full }
-  if self == stopped { Controls {} } else { stopped }
-}
-
 const rolling_drag = 5
 
 // The buffers' springs act over this much of the slack, and the rest is free.

@@ -163,13 +163,14 @@ fn draw_journey(game: App) {
 
 fn drive(edit game: App) {
   if ui.every("tick", tick) { game.tick() }
-  work_levers(edit game.controls)
+  work_levers(edit game)
 
   // Q is next to W and A, so it only pauses here, and a slip doesn't throw the journey away.
   if is_letter_pressed('p') or is_letter_pressed('q') or ui.is_pressed(:escape) { game.pause() }
 }
 
-fn work_levers(edit controls: Controls) {
+fn work_levers(edit game: App) {
+  edit controls = game.controls
   if controls.is_locked() { return }
 
   if ui.is_pressed(:right) or is_letter_pressed('d') { controls.throttle = controls.throttle.wider }
@@ -179,8 +180,8 @@ fn work_levers(edit controls: Controls) {
 
   if ui.is_pressed(:down) or is_letter_pressed('s') { controls.handle = controls.handle.harder }
   if ui.is_pressed(:up) or is_letter_pressed('w') { controls.handle = controls.handle.softer }
-  if ui.is_pressed(:char(' ')) { controls = controls.stopped_or_released() }
-  if is_letter_pressed('b') { controls = Controls.emergency() }
+  if ui.is_pressed(:char(' ')) { game.stop_or_release() }
+  if is_letter_pressed('b') { game.controls = Controls.emergency() }
 }
 
 fn show_briefing(edit game: App) {

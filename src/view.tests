@@ -57,9 +57,10 @@ test "the arrows and the letters move each lever a notch, as far as its stops" {
   expect controls_after("DSaaww") == Controls {}
 }
 
-test "Space shuts off and brakes hard, and then releases" {
+test "Space shuts off and brakes hard, or releases a brake that other keys put full on" {
   expect controls_after("dds ") == Controls { handle: :full }
-  expect controls_after("dds  ") == Controls {}
+  expect controls_after("dds  ") == Controls { handle: :full }
+  expect controls_after("sss ") == Controls {}
   expect controls_after(" d ") == Controls { handle: :full }
 }
 
@@ -221,6 +222,7 @@ table outcome_on_line_7(phase: app.Phase, key: Str) -> Outcome {
 fn Player.expect_app(self, expected: App) {
   expect (@app.line, @app.phase, @app.controls)
     == (expected.line, expected.phase, expected.controls)
+  expect @app.release_wait == expected.release_wait
   expect @app.terrain == expected.terrain and @app.run.track == expected.run.track
   expect @app.run.calls == expected.run.calls
   expect @app.run.train.fronts == expected.run.train.fronts
@@ -329,9 +331,10 @@ test "no run of keys breaks the game, or opens a door away from a platform" (
 }
 
 // The one key that brings the levers nearer to where they're wanted.
-fn key_toward(wanted: Controls, now: Controls) -> Str? {
+fn key_toward(wanted: Controls, game: App) -> Text? {
+  (now, stopped) = (game.controls, Controls { handle: :full })
   if wanted == now { return none }
-  if wanted == Controls { handle: :full } or now == Controls { handle: :full } { return " " }
+  if wanted == stopped or (now == stopped and game.release_wait == 0) { return " " }
   if Int(wanted.throttle) < Int(now.throttle) { return left }
   if Int(wanted.handle) > Int(now.handle) { return down }
   if Int(wanted.handle) < Int(now.handle) { up } else { right }
@@ -345,7 +348,7 @@ test "a line can be driven flawlessly at the keyboard, with at most a key a tick
     if player.app.phase is :finished { break }
 
     wanted = driver.choose_controls(player.app.run, player.app.controls)
-    if key_toward(wanted, player.app.controls) is some(key) { player.press(key) }
+    if key_toward(wanted, player.app) is some(key) { player.press(key) }
     player.app.tick()
   }
 
@@ -888,6 +891,10 @@ test "a pause doesn't count toward the time between two Spaces" {
   player.wait(10 * 20)
   player.press("\r ")
   expect player.app.phase is :driving and player.app.controls == Controls { handle: :full }
+}
+
+test "a Space in the last journey doesn't hold up one in the next" {
+  expect controls_after(" prsss ") == Controls {}
 }
 
 test "a Space that the lock refuses doesn't hold up the next" {
