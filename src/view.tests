@@ -933,3 +933,41 @@ test "whatever comes between them, only a Space that's 15 ticks after the last c
     if is_driving { ticks_driven += gap }
   }
 }
+
+// Starts on Half, comes in to the first station at a steady Crawl, presses Space 0.4 seconds after
+// the door reaches the platform, and waits 5 seconds.
+fn player_who_overshot(line: u32, terrain: Terrain) -> Player {
+  var player = Player.new()
+  player.app = App.new(line, :driving, terrain)
+  player.press("dd")
+  player.wait(5 * 20)
+  player.press("a")
+  station = player.app.run.calls[0].station
+  while door.alignment(player.app.run.train, station.cars[0], station.platform) is :short(_) {
+    player.app.tick()
+  }
+
+  player.wait(8)
+  player.press(" ")
+  player.wait(5 * 20)
+  player
+}
+
+test "on a climb, the screen says to roll a door back, and that lets its passenger off" {
+  (line, overshoot, seconds) =
+    each((u32(0), "Car 2's door is 0.7 steps past.", 8), (11, "Car 3's door is 0.6 steps past.", 6))
+  var player = player_who_overshot(line, :hills), ticks = 0
+  player.expect_to_see(["{overshoot} Stop, then release to roll it back."])
+  player.press(" ")
+  while player.app.run.next_call() == 0 and ticks < 20 * 20 {
+    player.wait(1)
+    ticks += 1
+  }
+
+  expect player.app.run.calls[0].alighted() == 1 and (ticks - seconds * 20).abs() <= 10
+}
+
+test "on the level, the screen says to drive on if a door won't spring back" {
+  var player = player_who_overshot(0, :level)
+  player.expect_to_see(["Car 2's door is 0.9 steps past. If it won't spring back, drive on."])
+}
