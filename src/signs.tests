@@ -1,7 +1,7 @@
-import ./fixtures { halt }
+import ./fixtures { endless, halt }
 import ./route { Station }
 import ./track { Slope }
-import ./train { Controls }
+import ./train { Controls, Train }
 
 fn ruler(alignment: Alignment) -> Text {
   var frame = Frame.new((80, 1))
@@ -72,6 +72,25 @@ test "the advice says why a door at the platform has shut" {
   expect approach(run)[1].trim() == "Car 1's door is open. Hold still!"
   while run.train.is_still(1) { run.tick(Controls { throttle: :crawl }) }
   expect approach(run)[1].trim() == "Car 1's door is at the platform, but the car is moving."
+}
+
+fn do_cars_roll_back(slope: Slope) -> Bool {
+  var released = Train.new()
+  for _ in 0..200 { released.tick(Controls {}, endless(slope)) }
+  released.fronts[1] < Train.new().fronts[1]
+}
+
+test "a door that's past is to be rolled back just where the cars would, and the advice is whole" {
+  slope: Slope? = each(none, :steep_climb, :climb, :level, :fall, :steep_fall)
+  (car, steps) = (Car(each(1..=4)), each(0..4))
+  run = Journey.new([halt(-4 - 6 * car - steps, [car], slope)])
+  remedy = if do_cars_roll_back(slope else :level) {
+    "Stop, then release to roll it back."
+  } else {
+    "If it won't spring back, drive on."
+  }
+
+  expect approach(run)[1].trim() == "Car {car}'s door is {steps}.1 steps past. {remedy}"
 }
 
 fn heading(run: Journey) -> Text {
