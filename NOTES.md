@@ -45,6 +45,8 @@ These hold on level lines and hill lines alike.
 - Passengers open their own doors, as soon as they may.
 - A passenger needs their door open for 24 ticks. If their car moves, it shuts and they start again.
 - A door is missed once it would be past the platform even with every coupling at full stretch.
+- For a door that's past, the screen advises rolling it back if its station is on a climb or a steep
+  climb. Anywhere else, it advises driving on if the door won't spring back.
 - A passenger who's carried past shouts until the platform is 20 steps behind. Till then, the shout
   takes the place of the arrows over that door.
 - Each station has its own allowance of time, from finishing with the one before until its last

@@ -3,6 +3,7 @@ import extra/tui { Frame, Style }
 import ./consist { Car }
 import ./door { Alignment, Door }
 import ./journey { Call, Journey }
+import ./track { Slope }
 import ./units { in_steps, step }
 
 pub const approach_rows = 2
@@ -82,7 +83,13 @@ fn advice(call: Call, car: Car, alignment: Alignment) -> Text {
     :short(distance) => "Car {car}'s door has {in_steps(distance)} steps to go."
     :beside => "Car {car}'s door is at the platform, but the car is moving."
     :past(distance) => {
-      "Car {car}'s door is {in_steps(distance)} steps past. If it won't spring back, drive on."
+      "Car {car}'s door is {in_steps(distance)} steps past. {overshoot_advice(call.station.slope)}"
     }
   }
+}
+
+fn overshoot_advice(slope: Slope?) -> Text {
+  if slope is some(:climb | :steep_climb) { return "Stop, then release to roll it back." }
+
+  "If it won't spring back, drive on."
 }

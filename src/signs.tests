@@ -1,6 +1,5 @@
 import ./fixtures { endless, halt }
 import ./route { Station }
-import ./track { Slope }
 import ./train { Controls, Train }
 
 fn ruler(alignment: Alignment) -> Text {
