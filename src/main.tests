@@ -83,10 +83,10 @@ test "Esc pauses even if another key comes hard after it" {
 
 const leave_screen = "\x1b[?1049l"
 
-// What an 80 by 24 terminal showed just before the program left it.
+// What an 80 by 24 terminal showed just before the program last left it.
 fn last_screen() -> Text {
   var pane = tui.Pane.new(80, 24, 0)
-  _ = pane.push(Stdout.out.cut_bytes(leave_screen).0)
+  _ = pane.push(Stdout.out.utf8_lossy().cut_last_text(leave_screen).0)
   pane.frame(0).text()
 }
 
@@ -202,4 +202,30 @@ test "a key that's pressed just after the pause screen comes up carries on" {
   Stdin.after(4s + 20ms, each("\r", "p", "\x1b"))
   Stdin.after(6s, "\x03")
   expect main() == 130 and last_screen().contains("Due in 32 s")
+}
+
+// Plays line 7, with each run of keys typed this long after the one before, and then interrupts.
+fn screen_after(typed: [(Duration, Str)]) -> Text {
+  (Env.arguments, Stdin.scheduled, Stdout.out) = (["--line", "7"], [], [])
+  var time = 0s
+  for (gap, keys) in typed {
+    time += gap
+    Stdin.after(time, keys)
+  }
+
+  Stdin.after(time + 210ms, "\x03")
+  expect main() == 130
+  last_screen()
+}
+
+test "Ctrl-Z gives the shell the terminal, and the journey comes back paused where it was" {
+  run_as_written()
+  screen = screen_after([(1s, "\rddd"), (5010ms, "\x1a"), (10s, "")])
+  expect Terminal.set_input_mode(mode: :stopped) called
+  for text in ["Paused on line 7", "Due in 30 s", "[Full]", "[Off]"] {
+    expect screen.contains(text)
+  }
+
+  unbroken = screen_after([(1s, "\rddd"), (5s, "")])
+  expect screen_after([(1s, "\rddd"), (5010ms, "\x1a"), (10s, "\r")]) == unbroken
 }

@@ -971,3 +971,34 @@ test "on the level, the screen says to drive on if a door won't spring back" {
   var player = player_who_overshot(0, :level)
   player.expect_to_see(["Car 2's door is 0.9 steps past. If it won't spring back, drive on."])
 }
+
+const ctrl_z = "\x1a"
+
+test "after Ctrl-Z, the lock has just as long left" {
+  var player = player_in_emergency()
+  player.wait(2 * 20)
+  player.press(ctrl_z)
+  player.wait(5 * 20)
+  player.press("\r")
+  expect player.app.controls == locked_for(60) and player.screen().contains("Emergency 3 s")
+}
+
+test "Ctrl-Z just after the journey ends brings up its record" {
+  var player = player_at(-9, [1])
+  player.wait(30)
+  ended = player.app
+  expect ended.phase is :ending(_)
+  player.press(ctrl_z)
+  player.expect_to_see(["Journey record for line 1", "Flawless."])
+  player.expect_app(App { ..ended, phase: :finished })
+}
+
+test "Ctrl-Z leaves the briefing, the pause and the record as they were" {
+  var player = player_under_way(each(app.Phase.briefing, :paused, :finished))
+  before = player.app
+  screen = player.screen()
+  player.press(ctrl_z)
+  player.wait(3)
+  player.expect_app(before)
+  expect player.screen() == screen
+}
