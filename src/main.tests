@@ -205,7 +205,7 @@ test "a key that's pressed just after the pause screen comes up carries on" {
 }
 
 // Plays line 7, with each run of keys typed this long after the one before, and then interrupts.
-fn screen_after(typed: [(Duration, Str)]) -> Text {
+fn screen_after(typed: [(Duration, Text)]) -> Text {
   (Env.arguments, Stdin.scheduled, Stdout.out) = (["--line", "7"], [], [])
   var time = 0s
   for (gap, keys) in typed {
@@ -228,4 +228,28 @@ test "Ctrl-Z gives the shell the terminal, and the journey comes back paused whe
 
   unbroken = screen_after([(1s, "\rddd"), (5s, "")])
   expect screen_after([(1s, "\rddd"), (5010ms, "\x1a"), (10s, "\r")]) == unbroken
+}
+
+type Ticks = Int where 1 <= it <= 8
+
+test "Ctrl-Z does just what a small terminal does, whatever keys come before it or hard behind it" (
+  moves: List<(u8, Ticks)>,
+  hard_behind: List<u8>,
+) {
+  run_as_written()
+  set_time_limit(120s)
+  keys = ["\r", "\x1b", "d", "\x1b[C", "s", " ", "b", "p", "r"]
+  played = moves.first_items(6).map(((key, ticks)) => (50ms * ticks, copy keys[key % keys.size]))
+  before = [(50ms, copy each("", "\rdd"))] + played
+  behind = hard_behind.first_items(3).map(key => keys[key % keys.size]).join("")
+  after = (1s, copy each("", "\r"))
+
+  // This is between two ticks, and late enough for an Esc to have been reported.
+  gap = 75ms
+  suspended = screen_after(before + [(gap, "\x1a{behind}"), after])
+
+  left_at = Duration.from_ms(before.sum(((wait, _)) => wait.ms())) + gap
+  resize_after(left_at, 80, 12)
+  resize_after(left_at + 500ms, 80, 24)
+  expect suspended == screen_after(before + [(gap, ""), after])
 }
