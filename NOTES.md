@@ -26,6 +26,7 @@ These hold on level lines and hill lines alike.
 16. Once Space has put the brake on, no run of Spaces under three quarters of a second apart, in the
     journey's time, takes it off.
 17. A journey and its record depend only on the line, and on how the levers are set at each tick.
+18. After Ctrl-Z, the journey never moves on until the player asks, and suspending costs it nothing.
 
 ## Other rules
 - There are 20 ticks in a second. The brake takes 30 to come fully on, and as many to come off.
@@ -66,5 +67,7 @@ These hold on level lines and hill lines alike.
 - While it's too small, the screen only asks for room. Q quits and Ctrl-C interrupts. Any other key,
   even Ctrl-Z, does nothing, then or later. Keys count again once the screen has come back, and Esc
   a hundredth of a second after that.
-- When there's room again, a journey that was being driven is paused, and one that had ended shows
-  its record. Any other screen comes back as it was.
+- When there's room again, and after Ctrl-Z, a journey that was being driven is paused, and one that
+  had ended shows its record. Any other screen comes back as it was.
+- After `fg`, the screen comes back once no key has come for a tenth of a second. A key that's typed
+  between Ctrl-Z and then does nothing. Where the program can't be suspended, Ctrl-Z only pauses.

@@ -33,6 +33,7 @@ the journey stays paused until you carry on.
 | Space | Shuts the throttle and brakes fully. Pressed again after three quarters of a second, it releases the brake |
 | B | The emergency brake. Shuts the throttle, brakes fully at once, and locks the levers for 5 seconds |
 | P, Esc or Q | Pauses. From there, R starts again and Q quits |
+| Ctrl-Z | Suspends the game. After `fg`, a journey that you were driving is paused |
 | H | On the briefing or the record, swaps between the level line and the hill line |
 
 There's no reverse, so take the doors in order from the front. On a level line, start on Half, slow

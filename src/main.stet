@@ -23,12 +23,22 @@ const time_to_stop = 5s
 // No key of the game's needs Alt, and reading it would swallow an Esc that another key follows.
 const ui_options = ui.Options { uses_alt: false }
 
+// Gives the terminal to the shell until `fg`. If that can't be done, the game is just left paused.
+fn suspend(screen: terminal.Screen) {
+  screen.suspend() catch _ {}
+}
+
 // Takes over the terminal, runs the view until it ends, and then puts the terminal back.
 fn run_on_screen(edit app: App) -> ui.Ending {
   (ending, received) = terminal.full_screen(time_to_stop, screen => with ScreenIo = screen.io() {
-    ui.run(edit app, ui_options, (edit draft, edit provider) => with ui.View = edit provider {
-      view.show(edit draft, screen.size())
-    })
+    ui.run_with_hand_over(
+      edit app,
+      ui_options,
+      (edit draft, edit provider) => with ui.View = edit provider {
+        view.show(edit draft, screen.size())
+      },
+      on_hand_over: (edit _app) => suspend(screen),
+    )
   })
 
   // If a signal stopped the program, it exits by that signal once main has returned.

@@ -153,6 +153,7 @@ test "Ctrl-Z leaves the screen only if there's room" {
   run_as_written()
   Terminal.rows = each(19, 20)
   Stdin.after(1s, "\x1a")
+  Signals.after(1500ms, :cont)  // as `fg` sends
   Stdin.after(2s, "q")
   expect main() == 0
   expect Stdout.out.utf8_lossy().count(leave_screen) == if Terminal.rows == 20 { 2 } else { 1 }
@@ -230,6 +231,22 @@ test "Ctrl-Z gives the shell the terminal, and the journey comes back paused whe
   expect screen_after([(1s, "\rddd"), (5010ms, "\x1a"), (10s, "\r")]) == unbroken
 }
 
+test "a key that comes with the Ctrl-Z doesn't end the pause" {
+  run_as_written()
+  keys = each("\x1a\x1b", "\x1a\x1b\x1b", "\x1a\x1b]", "\x1afg\r", "\x1b\x1a", "p\x1b\x1a")
+  _ = screen_after([(500ms, "\rdd"), (1510ms, keys), (2s, "")])
+  expect_paused_a_second_down_line_7()
+}
+
+test "if the program can't be suspended, Ctrl-Z just pauses" {
+  run_as_written()
+  Terminal.set_input_mode.answer_next(:done(:normal))
+  Terminal.set_input_mode.answer_next(:failed(:busy))
+  _ = screen_after([(500ms, "\rdd"), (1510ms, "\x1a"), (2s, "")])
+  expect Terminal.set_input_mode(mode: :stopped) returned :failed(_)
+  expect_paused_a_second_down_line_7()
+}
+
 type Ticks = Int where 1 <= it <= 8
 
 test "Ctrl-Z does just what a small terminal does, whatever keys come before it or hard behind it" (
@@ -246,10 +263,12 @@ test "Ctrl-Z does just what a small terminal does, whatever keys come before it 
 
   // This is between two ticks, and late enough for an Esc to have been reported.
   gap = 75ms
+  left_at = Duration.from_ms(before.sum(((wait, _)) => wait.ms())) + gap
+  back_at = left_at + 500ms
+  Signals.after(back_at, :cont)
   suspended = screen_after(before + [(gap, "\x1a{behind}"), after])
 
-  left_at = Duration.from_ms(before.sum(((wait, _)) => wait.ms())) + gap
   resize_after(left_at, 80, 12)
-  resize_after(left_at + 500ms, 80, 24)
+  resize_after(back_at, 80, 24)
   expect suspended == screen_after(before + [(gap, ""), after])
 }

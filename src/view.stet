@@ -83,7 +83,7 @@ pub fn show(edit game: App, size: (Int, Int)) {
 
   // With room, only a key pauses it.
   claim if has_room and before.phase is :driving and game.phase is :paused {
-    ui.is_pressed returned true
+    ui.is_pressed returned true or is_ctrl_z_pressed returned true
   }
 
   // The journey's time passes only by its ticks, and nobody starts a new one while driving.
@@ -124,6 +124,23 @@ pub fn show(edit game: App, size: (Int, Int)) {
     :driving | :ending(_) => drive(edit game)
     :finished => show_record(edit game)
   }
+
+  // Left to itself, the library would suspend the program without telling the view.
+  if is_ctrl_z_pressed() {
+    game.pause()
+    ui.hand_over()
+  }
+}
+
+// This sees the key even under a notice.
+fn is_ctrl_z_pressed() -> Bool {
+  var is_pressed = false
+  ui.intercept_keys(event => {
+    is_pressed = event is :key(:char('z'), :ctrl)
+    is_pressed
+  })
+
+  is_pressed
 }
 
 fn ask_for_room(columns: Int, rows: Int) {
