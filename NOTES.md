@@ -41,7 +41,7 @@ These hold on level lines and hill lines alike.
 - A coupling has one step of slack, and the buffers' springs act over the inner half of it.
 - The brake works against an open throttle. Light stops the train against Crawl, and Firm against any.
   On a steep fall, it takes Firm against Crawl, and Full against Full. On a climb, Half and Light
-  all but balance, so the train creeps by under half a step a minute, and never quite stops.
+  all but balance, so a moving train hardly slows.
 - The engine never rolls backward, though the cars may.
 - Passengers open their own doors, as soon as they may.
 - A passenger needs their door open for 24 ticks. If their car moves, it shuts and they start again.

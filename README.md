@@ -19,7 +19,9 @@ record of lateness, missed doors and spilled tea.
 
 ## Playing
 It needs a UTF-8 terminal of at least 80 by 20. In a smaller one it stops and asks for room, and
-the journey stays paused until you carry on.
+the journey stays paused until you carry on. But if the terminal stalls, as over a bad connection,
+the journey runs on while it shows nothing. The keys have to come from the terminal, and can't come
+from a pipe.
 
     stet build
     tmp/main             # a new line
@@ -70,7 +72,8 @@ vehicle feels the slope under its own middle, whose mark is beside its name amon
   Keep the brake on at the platform, or the train rolls away. Start again on Crawl, as the cars are
   bunched.
 - **On a climb,** the cars run on less, so stop later. If a door is a little past, release the brake
-  with the throttle shut. The engine stands, and the cars roll back until their couplings are taut.
+  with the throttle shut, and the cars roll back until their couplings are taut. The engine never
+  rolls back. After a hard stop it can edge forward, which can lose a door at the very limit of reach.
 
 ## What's proved
 These hold however the train is driven.

@@ -238,7 +238,7 @@ test "each vehicle feels the slope under its own middle" {
   }
 }
 
-test "on a climb the engine stands, and unbraked cars roll back until every coupling is taut" {
+test "from a settled start on a climb, the engine stands and the cars roll back until taut" {
   var train = Train.new()
   train.run(Controls {}, 600, endless(each(Slope.climb, :steep_climb)))
   expect train.fronts[engine] == 0 and train.speeds == [0; vehicle_count]

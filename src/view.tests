@@ -1002,3 +1002,35 @@ test "Ctrl-Z leaves the briefing, the pause and the record as they were" {
   player.expect_app(before)
   expect player.screen() == screen
 }
+
+test "on a climb, Light against Half hardly slows a moving train" {
+  var player = Player.new()
+  player.app = App.new(0, :driving, :hills)
+  player.press("dd")
+  for _ in 0..15 * 20 { player.app.tick() }
+  player.press("s")
+  player.expect_to_see(["[Half]", "[Light]", "4.5 steps a second"])
+  for _ in 0..20 * 20 { player.app.tick() }
+  player.expect_to_see(["4.1 steps a second"])
+}
+
+test "after a hard stop on a climb, a release can edge the engine forward and lose a door" {
+  var player = Player.new()
+  player.app = App.new(134, :driving, :hills)
+  player.press("ddd")
+  platform = player.app.run.calls[0].station.platform
+  while door.alignment(player.app.run.train, 1, platform) is :short(distance)
+      and distance > 86 * units.step / 10 {
+    player.app.tick()
+  }
+
+  player.expect_to_see(["Car 1's door has 8.6 steps to go."])
+  player.press("b")
+  player.wait(10 * 20)
+  player.expect_to_see(["Car 1's door is 0.7 steps past."])
+  stopped_at = player.app.run.train.fronts[consist.engine]
+  player.press(" ")
+  player.wait(10 * 20)
+  expect 0 < player.app.run.train.fronts[consist.engine] - stopped_at < units.step / 10
+  expect player.app.run.calls[0].door(1) is :missed
+}
