@@ -88,6 +88,9 @@ These hold however the train is driven.
   it. Until it's over, no key moves the levers. These parts are only tested: a capital B works too,
   a refused key does nothing later, the levers stay put when the lock ends, starting again clears
   the lock, and the screen counts it down.
+- **Space.** Under three quarters of a second after the last Space, in the journey's time, another
+  leaves the levers at Shut and Full. One that the lock refuses doesn't count. That a first Space
+  brakes, and that a later one releases, is only tested.
 - **Slopes.** Each station's slope lies where this page says. The throttle never slows the engine, and
   the engine never rolls backward.
 - **Pulling and stopping.** Only the engine is pulled. Each vehicle feels just its own brake, the
@@ -118,6 +121,10 @@ These hold however the train is driven.
   goes to its record. No other size pauses it. The briefing, a pause and the record stay as they are
   until a key is pressed. Reading the terminal's size is only tested, and so is that a key pressed
   without room does nothing later.
+- **Ctrl-Z.** A journey that was being driven is paused, one that had ended goes to its record, and
+  nothing else about the game changes. It then stays so until a key is pressed. In a small terminal,
+  the game never asks to be suspended. These parts are only tested: recognizing the key, giving the
+  terminal to the shell, and that a key typed before the screen is back does nothing.
 - **The line** has five stations, which are more than a train's length apart. Its hill line has the
   same ones, each with a slope and 4 more seconds. These parts are only tested: a level line has no
   slopes, a hill line's five differ and can come in any order, and you get the line that you ask for.
@@ -140,11 +147,12 @@ door's 24, the slopes' gains and the limit on a jolt. Tests check those.
   A slope adds to the pull or takes from it, and NOTES.md has the one setting that's too close to
   call. With the throttle shut, every notch stops and holds it on each slope and across each change.
 - **The screens.** Tests read the drawn picture for each kind of door, every platform of a line, the
-  ruler, the gauges, the smoke, the slopes' names, marks, track and posts, the record and the request
-  for room. They find the whole train, the clock, the ruler, both levers and the slopes at 16 sizes
-  from 80 by 20 up. The only colors that they check are a waiting door's and the countdown's.
+  ruler, the advice on each slope, the gauges, the smoke, the slopes' names, marks, track and posts,
+  the record and the request for room. They find the whole train, the clock, the ruler, both levers
+  and the slopes at 16 sizes from 80 by 20 up. The only colors that they check are a waiting door's
+  and the countdown's.
 - **The keys** on each screen and in quick pairs, the timetable, and starting, resizing and quitting
-  on a terminal.
+  on a terminal. Suspending is tested on a simulated one.
 
 Overflow and indexes are checked at run time, and the proofs say nothing of a call that fails such
 a check.

@@ -76,9 +76,10 @@ pub fn App.tick(edit self) {
   spec levers = old @controls
   claim @run.train.brake.follows((old @run).train.brake, levers.handle, levers.is_locked())
 
-  // Each tick of the journey takes one off the lock, and moves neither lever.
+  // Each tick of the journey takes one off the lock and off Space's wait, and moves neither lever.
   claim @controls.lock_ticks == max(levers.lock_ticks - 1, 0)
   claim @controls.throttle == levers.throttle and @controls.handle == levers.handle
+  claim @release_wait == max(old @release_wait - 1, 0)
 
   @run.tick(@controls)
   @controls.tick()

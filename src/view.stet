@@ -68,13 +68,24 @@ pub fn show(edit game: App, size: (Int, Int)) {
       and game.terrain == before.terrain
   }
 
-  claim if not has_room {
-    game.phase == match before.phase {
-      :driving => Phase.paused
-      :ending(_) => Phase.finished
-      else => before.phase
-    }
+  spec halted_phase = match before.phase {
+    :driving => Phase.paused
+    :ending(_) => Phase.finished
+    else => before.phase
   }
+
+  claim if not has_room { game.phase == halted_phase }
+
+  // Ctrl-Z suspends the program just when there's room, and never with the journey running.
+  claim (is_ctrl_z_pressed called) == has_room
+  claim (ui.hand_over called) == (is_ctrl_z_pressed returned true)
+  claim if ui.hand_over called { game.phase is :briefing | :paused | :finished }
+
+  // By itself, it halts the game as a small terminal does, and changes nothing else.
+  claim ui.hand_over never called
+    or App.tick called
+    or ui.is_pressed returned true
+    or identical(game, App { ..before, phase: halted_phase, was_cramped: game.was_cramped })
 
   // At any size, a game that has stopped stays as it is until a key is pressed.
   claim if before.phase is :briefing | :paused | :finished {
@@ -104,9 +115,26 @@ pub fn show(edit game: App, size: (Int, Int)) {
     game.controls.lock_ticks <= max(before.controls.lock_ticks - App.tick.calls.size, 0)
   }
 
-  // B counts whenever the levers are free.
+  // B and Space count whenever the levers are free, and Space doesn't while they're locked.
   claim if has_room and before.phase is :driving | :ending(_) and before.controls.lock_ticks == 0 {
-    ui.is_pressed(:char('b')) called
+    ui.is_pressed(:char('b')) called and ui.is_pressed(:char(' ')) called
+  }
+
+  claim if before.controls.lock_ticks > App.tick.calls.size {
+    ui.is_pressed(:char(' ')) never called
+  }
+
+  // Each Space starts a wait of three quarters of a second, which only the journey's ticks run
+  // down.
+  claim if ui.is_pressed(:char(' ')) returned true {
+    game.release_wait == 15
+  } else {
+    App.new called or game.release_wait == max(before.release_wait - App.tick.calls.size, 0)
+  }
+
+  // Until that's over, another Space leaves the brake full on.
+  claim if ui.is_pressed(:char(' ')) returned true and before.release_wait > App.tick.calls.size {
+    game.controls.throttle is :shut and game.controls.handle is :full
   }
 
   (columns, rows) = size
