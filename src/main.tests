@@ -11,77 +11,49 @@ with Env = FakeEnv.new(),
   Stdout, Console = FakeStdout.new(),
   Terminal = FakeTerminal.new()
 
-test "q quits, and the terminal is put back" {
-  // If the q were lost, the program would rightly keep running.
-  run_as_written()
-  Stdin.after(2s, "q")
-  expect main() == 0 and Terminal.mode is :normal
-  expect Stdout.out.contains("Brake")
-}
-
-test "Ctrl-C isn't a success" {
-  run_as_written()
-  Stdin.after(1s, "\x03")
-  expect main() == 130
-}
-
-test "the terminal is put back after SIGTERM" {
-  run_as_written()  // If the signal were lost, the program would rightly keep running.
-  Signals.after(1s, :term)
-  _ = main()
-  expect Terminal.mode is :normal and Signals.exit_signal == :term
-}
-
-test "it says so if there's no terminal" {
-  Terminal.attached = false
-  expect main() == 1 and Log.lines.any(line => line.contains("can't use the terminal"))
-}
-
-test "a whole journey at full throttle ends in a record" {
-  run_as_written()
-  set_time_limit(120s)
-  Env.arguments = ["--line", "42"]
-  Stdin.after(1s, "\rddd")
-  Stdin.after(120s, "q")
-  expect main() == 0 and Stdout.out.contains("Journey record for line 42")
-  expect Stdout.out.contains("asking about the bus")
-}
-
-test "a line's number is checked" {
-  Env.arguments = ["--line", each("-1", "4294967296", "north")]
-  expect main() == 2
-}
-
-test "it opens with the briefing, on a line that's picked at random" {
-  run_as_written()
-  Random.below.answer_next(31_415)
-  Stdin.after(1s, "\rp")
-  Stdin.after(2s, "q")
-  expect main() == 0 and Stdout.out.contains("The Smallest Station")
-  expect Stdout.out.contains("Paused on line 31415")
-}
-
-test "--hills starts on a hill line, with or without --line" {
-  run_as_written()
-  has_line = each(true, false)
-  Env.arguments = if has_line { ["--line", "7", "--hills"] } else { ["--hills"] }
-  if not has_line { Random.below.answer_next(31_415) }
-  Stdin.after(1s, "\rp")
-  Stdin.after(2s, "q")
-  expect main() == 0
-  expect last_screen().contains("Paused on hill line {if has_line { 7 } else { 31_415 }} ")
-}
-
-test "Esc pauses even if another key comes hard after it" {
-  run_as_written()
-  Stdin.after(1s, "\rdd")
-  Stdin.after(2s, "\x1b")
-  Stdin.after(2s + 30ms, " ")
-  Stdin.after(3s, "\x03")
-  expect main() == 130 and Stdout.out.contains("Paused on line")
-}
-
+const ctrl_c = "\x03"
+const ctrl_z = "\x1a"
 const leave_screen = "\x1b[?1049l"
+
+// A session is a list of these. Each comes this long after the one before.
+type Step =
+  | keys(Duration, Text)
+  | resize(Duration, Int, Int)
+  | resize_without_signal(Duration, Int, Int)
+  | signal(Duration, unix.SignalKind)
+  | wait(Duration)
+
+fn Step.gap(self) -> Duration {
+  match self {
+    :keys(gap, _) | :signal(gap, _) | :wait(gap) => gap
+    :resize(gap, _, _) | :resize_without_signal(gap, _, _) => gap
+  }
+}
+
+// Runs the program through a session, and returns its exit status.
+fn play(arguments: Str, steps: [Step]) -> u8 {
+  // If the key or the signal that ends a session were lost, the program would rightly keep running.
+  if not steps.is_empty() { run_as_written() }
+
+  Env.arguments = arguments.words().map(word => copy word)
+  (Stdin.scheduled, Stdout.out) = ([], [])
+  var time = 0s
+  for step in steps {
+    time += step.gap()
+    match step {
+      :keys(_, keys) => Stdin.after(time, keys)
+      :resize(_, columns, rows) => {
+        Terminal.after(time, columns, rows)
+        Signals.after(time, :winch)
+      }
+      :resize_without_signal(_, columns, rows) => Terminal.after(time, columns, rows)
+      :signal(_, signal) => Signals.after(time, signal)
+      :wait(_) => {}
+    }
+  }
+
+  main()
+}
 
 // What an 80 by 24 terminal showed just before the program last left it.
 fn last_screen() -> Text {
@@ -90,16 +62,67 @@ fn last_screen() -> Text {
   pane.frame(0).text()
 }
 
+// Plays line 7, and interrupts it after the last step.
+fn screen_after(steps: List<Step>) -> Text {
+  expect play("--line 7", steps + [:keys(0s, ctrl_c)]) == 130
+  last_screen()
+}
+
+// Starting and ending
+
+test "it opens with the briefing, on a line that's picked at random" {
+  Random.below.answer_next(31_415)
+  expect play("", [:keys(1s, "\rp"), :keys(1s, "q")]) == 0
+  expect Stdout.out.contains("The Smallest Station") and Stdout.out.contains("Paused on line 31415")
+}
+
+test "--hills starts on a hill line, with or without --line" {
+  (arguments, line) = each(("--line 7 --hills", 7), ("--hills", 31_415))
+  if arguments == "--hills" { Random.below.answer_next(line) }
+  expect play(arguments, [:keys(1s, "\rp"), :keys(1s, "q")]) == 0
+  expect last_screen().contains("Paused on hill line {line} ")
+}
+
+test "a line's number is checked" {
+  expect play("--line {each("-1", "4294967296", "north")}", []) == 2
+}
+
+test "it says so if there's no terminal" {
+  Terminal.attached = false
+  expect play("", []) == 1 and Log.lines.any(line => line.contains("can't use the terminal"))
+}
+
+test "q quits, and the terminal is put back" {
+  expect play("", [:keys(2s, "q")]) == 0 and Terminal.mode is :normal
+  expect Stdout.out.contains("Brake")
+}
+
+test "Ctrl-C isn't a success" { expect play("", [:keys(1s, ctrl_c)]) == 130 }
+
+test "the terminal is put back after SIGTERM" {
+  _ = play("", [:signal(1s, :term)])
+  expect Terminal.mode is :normal and Signals.exit_signal == :term
+}
+
+test "a whole journey at full throttle ends in a record" {
+  set_time_limit(120s)
+  expect play("--line 42", [:keys(1s, "\rddd"), :keys(119s, "q")]) == 0
+  expect Stdout.out.contains("Journey record for line 42")
+  expect Stdout.out.contains("asking about the bus")
+}
+
+// Reading keys
+
+test "Esc pauses even if another key comes hard after it" {
+  screen = screen_after([:keys(1s, "\rdd"), :keys(1s, "\x1b"), :keys(30ms, " "), :wait(970ms)])
+  expect screen.contains("Paused on line")
+}
+
 // How a session stands at its last frame. `notches` has those that the levers are at.
 data Standing { has_quit: Bool, is_paused: Bool = false, notches: List<Text> = [] }
 
-fn standing_after(first: Str, gap: Duration, second: Str) -> Standing {
-  (Stdin.scheduled, Stdout.out) = ([], [])
-  Stdin.after(100ms, "\rds")
-  Stdin.after(200ms, first)
-  Stdin.after(200ms + gap, second)
-  Stdin.after(600ms, "\x03")
-  if main() == 0 { return Standing { has_quit: true } }
+fn Standing.at_exit(status: u8) -> Standing {
+  if status == 0 { return Standing { has_quit: true } }
 
   screen = last_screen()
   notches = screen.words().filter(word => word.starts_with("[")).map(word => copy word)
@@ -108,143 +131,116 @@ fn standing_after(first: Str, gap: Duration, second: Str) -> Standing {
 }
 
 test "any two keys do the same, however close together they come" {
-  run_as_written()
   keys = [
     "\x1b", "\r", " ", "\x1b[A", "\x1b[B", "\x1b[C", "\x1b[D", "w", "a", "s", "d", "b", "p", "q",
     "r",
   ]
   (first, second) = (each(keys), each(keys))
-  apart = standing_after(first, 200ms, second)
-  for gap in [0ms, 30ms] { expect standing_after(first, gap, second) == apart }
+  standings = [200ms, 0ms, 30ms].map(gap => Standing.at_exit(play("", [
+    :keys(100ms, "\rds"),
+    :keys(100ms, first),
+    :keys(gap, second),
+    :keys(400ms - gap, ctrl_c),
+  ])))
+
+  expect standings[1] == standings[0] and standings[2] == standings[0]
 }
 
-fn resize_after(time: Duration, columns: Int, rows: Int) {
-  Terminal.after(time, columns, rows)
-  Signals.after(time, :winch)
-}
+// A small terminal
 
-test "Q and Ctrl-C end the program even at 1 by 1, and the terminal is put back" {
-  run_as_written()
-  (key, status) = each(("q", 0), ("Q", 0), ("\x03", 130))
-  resize_after(1s, 1, 1)
-  Stdin.after(2s, key)
-  expect main() == status and Terminal.mode is :normal and Stdout.out.contains(leave_screen)
-}
+const start_on_half: List<Step> = [:keys(500ms, "\rdd")]
 
-test "the request for room gives the terminal's present size" {
-  run_as_written()
-  (Terminal.columns, Terminal.rows) = (60, 24)
-  resize_after(1s, 30, 8)
-  Stdin.after(2s, "q")
-  expect main() == 0
-  expect last_screen().trim_end() == "More room, please.\nNeeds 80 by 20.\nThis is 30 by 8.\nQ quit"
-}
-
-test "a terminal that reports no size can be played on" {
-  run_as_written()
-  (Terminal.columns, Terminal.rows) = (0, 0)
-  Env.arguments = ["--line", "7"]
-  Stdin.after(1s, "\rdd")
-  Stdin.after(4500ms, "\x03")
-  expect main() == 130 and last_screen().contains("Due in 32 s")
-}
-
-test "Ctrl-Z leaves the screen only if there's room" {
-  run_as_written()
-  Terminal.rows = each(19, 20)
-  Stdin.after(1s, "\x1a")
-  Signals.after(1500ms, :cont)  // as `fg` sends
-  Stdin.after(2s, "q")
-  expect main() == 0
-  expect Stdout.out.utf8_lossy().count(leave_screen) == if Terminal.rows == 20 { 2 } else { 1 }
-}
-
-fn expect_paused_a_second_down_line_7() {
-  screen = last_screen()
+fn expect_paused_a_second_down_line_7(screen: Str) {
   for text in ["Paused on line 7", "Due in 34 s", "[Half]", "[Off]"] {
     expect screen.contains(text)
   }
 }
 
-test "the game is held even before the signal of a resize arrives" {
-  run_as_written()
-  Env.arguments = ["--line", "7"]
-  Stdin.after(500ms, "\rdd")
-  if each(false, true) { Stdin.after(1900ms, "p") }
-  Terminal.after(2010ms, 80, 12)
-  Stdin.after(2020ms, each("x", "\r", "d", "a", "p", "r", " ", "\x1b[C"))
-  Signals.after(4s, :winch)
-  resize_after(5s, 80, 24)
-  Stdin.after(7s, "\x03")
-  expect main() == 130
-  expect_paused_a_second_down_line_7()
+test "Q and Ctrl-C end the program even at 1 by 1, and the terminal is put back" {
+  (key, status) = each(("q", 0), ("Q", 0), (ctrl_c, 130))
+  expect play("", [:resize(1s, 1, 1), :keys(1s, key)]) == status
+  expect Terminal.mode is :normal and Stdout.out.contains(leave_screen)
 }
 
-// Drives line 7 on Half for a second and a half, and then has no room until 4 s from the start.
-fn drive_out_of_room() {
-  Env.arguments = ["--line", "7"]
-  Stdin.after(500ms, "\rdd")
-  resize_after(2s, 80, 12)
-  resize_after(4s, 80, 24)
+test "the request for room gives the terminal's present size" {
+  (Terminal.columns, Terminal.rows) = (60, 24)
+  expect play("", [:resize(1s, 30, 8), :keys(1s, "q")]) == 0
+  expect last_screen().trim_end() == "More room, please.\nNeeds 80 by 20.\nThis is 30 by 8.\nQ quit"
+}
+
+test "a terminal that reports no size can be played on" {
+  (Terminal.columns, Terminal.rows) = (0, 0)
+  expect screen_after([:keys(1s, "\rdd"), :wait(3500ms)]).contains("Due in 32 s")
+}
+
+test "the game is held even before the signal of a resize arrives" {
+  (pause, key) = (each("", "p"), each("x", "\r", "d", "a", "p", "r", " ", "\x1b[C"))
+  screen = screen_after(
+    start_on_half + [
+      :keys(1400ms, pause),
+      :resize_without_signal(110ms, 80, 12),
+      :keys(10ms, key),
+      :signal(1980ms, :winch),
+      :resize(1s, 80, 24),
+      :wait(2s),
+    ]
+  )
+  expect_paused_a_second_down_line_7(screen)
 }
 
 test "a key that's pressed just before there's room again does nothing" {
-  run_as_written()
-  drive_out_of_room()
-  Stdin.after(4s - each(1ms, 30ms, 49ms, 1s), each("\r", "p", "r", "\x1b", "\x1b\x1b", "\x1b]"))
-  Stdin.after(6s, "\x03")
-  expect main() == 130
-  expect_paused_a_second_down_line_7()
+  (early, key) = (each(1ms, 30ms, 49ms, 1s), each("\r", "p", "r", "\x1b", "\x1b\x1b", "\x1b]"))
+  screen = screen_after(
+    start_on_half
+      + [:resize(1500ms, 80, 12), :keys(2s - early, key), :resize(early, 80, 24), :wait(2s)]
+  )
+  expect_paused_a_second_down_line_7(screen)
 }
 
 test "a key that's pressed just after the pause screen comes up carries on" {
-  run_as_written()
-  drive_out_of_room()
-  Stdin.after(4s + 20ms, each("\r", "p", "\x1b"))
-  Stdin.after(6s, "\x03")
-  expect main() == 130 and last_screen().contains("Due in 32 s")
+  key = each("\r", "p", "\x1b")
+  screen = screen_after(
+    start_on_half + [:resize(1500ms, 80, 12), :resize(2s, 80, 24), :keys(20ms, key), :wait(1980ms)]
+  )
+  expect screen.contains("Due in 32 s")
 }
 
-// Plays line 7, with each run of keys typed this long after the one before, and then interrupts.
-fn screen_after(typed: [(Duration, Text)]) -> Text {
-  (Env.arguments, Stdin.scheduled, Stdout.out) = (["--line", "7"], [], [])
-  var time = 0s
-  for (gap, keys) in typed {
-    time += gap
-    Stdin.after(time, keys)
-  }
+// Ctrl-Z
 
-  Stdin.after(time + 210ms, "\x03")
-  expect main() == 130
-  last_screen()
+// The shell's `fg` sends this.
+const fg = unix.SignalKind.cont
+
+test "Ctrl-Z leaves the screen only if there's room" {
+  Terminal.rows = each(19, 20)
+  expect play("", [:keys(1s, ctrl_z), :signal(500ms, fg), :keys(500ms, "q")]) == 0
+  expect Stdout.out.utf8_lossy().count(leave_screen) == if Terminal.rows == 20 { 2 } else { 1 }
 }
 
 test "Ctrl-Z gives the shell the terminal, and the journey comes back paused where it was" {
-  run_as_written()
-  screen = screen_after([(1s, "\rddd"), (5010ms, "\x1a"), (10s, "")])
+  driven: List<Step> = [:keys(1s, "\rddd"), :wait(5s)]
+  suspended = driven + [:keys(10ms, ctrl_z), :wait(10s)]
+  screen = screen_after(suspended + [:wait(210ms)])
   expect Terminal.set_input_mode(mode: :stopped) called
   for text in ["Paused on line 7", "Due in 30 s", "[Full]", "[Off]"] {
     expect screen.contains(text)
   }
 
-  unbroken = screen_after([(1s, "\rddd"), (5s, "")])
-  expect screen_after([(1s, "\rddd"), (5010ms, "\x1a"), (10s, "\r")]) == unbroken
+  unbroken = screen_after(driven + [:wait(210ms)])
+  expect screen_after(suspended + [:keys(0s, "\r"), :wait(210ms)]) == unbroken
 }
 
 test "a key that comes with the Ctrl-Z doesn't end the pause" {
-  run_as_written()
   keys = each("\x1a\x1b", "\x1a\x1b\x1b", "\x1a\x1b]", "\x1afg\r", "\x1b\x1a", "p\x1b\x1a")
-  _ = screen_after([(500ms, "\rdd"), (1510ms, keys), (2s, "")])
-  expect_paused_a_second_down_line_7()
+  screen = screen_after(start_on_half + [:keys(1510ms, keys), :wait(2210ms)])
+  expect_paused_a_second_down_line_7(screen)
 }
 
 test "if the program can't be suspended, Ctrl-Z just pauses" {
-  run_as_written()
   Terminal.set_input_mode.answer_next(:done(:normal))
   Terminal.set_input_mode.answer_next(:failed(:busy))
-  _ = screen_after([(500ms, "\rdd"), (1510ms, "\x1a"), (2s, "")])
+  screen = screen_after(start_on_half + [:keys(1510ms, ctrl_z), :wait(2210ms)])
   expect Terminal.set_input_mode(mode: :stopped) returned :failed(_)
-  expect_paused_a_second_down_line_7()
+  expect_paused_a_second_down_line_7(screen)
 }
 
 type Ticks = Int where 1 <= it <= 8
@@ -253,22 +249,18 @@ test "Ctrl-Z does just what a small terminal does, whatever keys come before it 
   moves: List<(u8, Ticks)>,
   hard_behind: List<u8>,
 ) {
-  run_as_written()
   set_time_limit(120s)
   keys = ["\r", "\x1b", "d", "\x1b[C", "s", " ", "b", "p", "r"]
-  played = moves.first_items(6).map(((key, ticks)) => (50ms * ticks, copy keys[key % keys.size]))
-  before = [(50ms, copy each("", "\rdd"))] + played
-  behind = hard_behind.first_items(3).map(key => keys[key % keys.size]).join("")
-  after = (1s, copy each("", "\r"))
+  var before: List<Step> = [:keys(50ms, each("", "\rdd"))]
+  for (key, ticks) in moves.first_items(6) {
+    before.push(:keys(50ms * ticks, keys[key % keys.size]))
+  }
 
   // This is between two ticks, and late enough for an Esc to have been reported.
   gap = 75ms
-  left_at = Duration.from_ms(before.sum(((wait, _)) => wait.ms())) + gap
-  back_at = left_at + 500ms
-  Signals.after(back_at, :cont)
-  suspended = screen_after(before + [(gap, "\x1a{behind}"), after])
+  behind = hard_behind.first_items(3).map(key => keys[key % keys.size]).join("")
+  after: List<Step> = [:keys(500ms, each("", "\r")), :wait(210ms)]
 
-  resize_after(left_at, 80, 12)
-  resize_after(back_at, 80, 24)
-  expect suspended == screen_after(before + [(gap, ""), after])
+  expect screen_after(before + [:keys(gap, "{ctrl_z}{behind}"), :signal(500ms, fg)] + after)
+    == screen_after(before + [:resize(gap, 80, 12), :resize(500ms, 80, 24)] + after)
 }
