@@ -83,6 +83,15 @@ test "--hills starts on a hill line, with or without --line" {
   expect last_screen().contains("Paused on hill line {line} ")
 }
 
+test "a command line that makes no sense is refused, with the reason" {
+  (arguments, reason) = each(
+    ("--bogus", "unknown option --bogus"),
+    ("7", "it doesn't take any operands"),
+    ("--line", "--line needs a value"),
+  )
+  expect play(arguments, []) == 2 and Log.lines.any(line => line.contains(reason))
+}
+
 test "a line's number is checked" {
   expect play("--line {each("-1", "4294967296", "north")}", []) == 2
 }
@@ -111,7 +120,34 @@ test "a whole journey at full throttle ends in a record" {
   expect Stdout.out.contains("asking about the bus")
 }
 
+test "Ctrl-C on the record puts the terminal back" {
+  set_time_limit(120s)
+  expect play("--line 7", [:keys(1s, "\rddd"), :keys(80s, ctrl_c)]) == 130
+  expect last_screen().contains("Journey record for line 7")
+  expect Terminal.mode is :normal and Stdout.out.contains(leave_screen)
+}
+
 // Reading keys
+
+test "the arrows work in their other encoding too" {
+  var steps: List<Step> = [:keys(1s, "\r")]
+  for (arrow, throttle, brake) in [
+    ("\x1bOC", "[Crawl]", "[Off]"),
+    ("\x1bOB", "[Crawl]", "[Light]"),
+    ("\x1bOD", "[Shut]", "[Light]"),
+    ("\x1bOA", "[Shut]", "[Off]"),
+  ] {
+    steps.append([:keys(0s, arrow), :wait(200ms)])
+    screen = screen_after(steps)
+    expect screen.contains(throttle) and screen.contains(brake) and not screen.contains("Paused")
+  }
+}
+
+test "Ctrl with D, A, S, B or P moves no lever, and doesn't pause" {
+  key = each("\x04", "\x01", "\x13", "\x02", "\x10")
+  screen = screen_after([:keys(1s, "\rds"), :keys(200ms, key), :wait(200ms)])
+  expect screen.contains("[Crawl]") and screen.contains("[Light]") and not screen.contains("Paused")
+}
 
 test "Esc pauses even if another key comes hard after it" {
   screen = screen_after([:keys(1s, "\rdd"), :keys(1s, "\x1b"), :keys(30ms, " "), :wait(970ms)])
@@ -241,6 +277,15 @@ test "if the program can't be suspended, Ctrl-Z just pauses" {
   screen = screen_after(start_on_half + [:keys(1510ms, ctrl_z), :wait(2210ms)])
   expect Terminal.set_input_mode(mode: :stopped) returned :failed(_)
   expect_paused_a_second_down_line_7(screen)
+}
+
+test "neither a small terminal nor Ctrl-Z counts toward the time between two Spaces" {
+  cramped: List<Step> = [:resize(200ms, 80, 12), :resize(10s, 80, 24)]
+  suspended: List<Step> = [:keys(200ms, ctrl_z), :signal(10s, fg)]
+  at_once = [Step.keys(1s, "\r ")] + each(cramped, suspended) + [:keys(200ms, "\r "), :wait(10ms)]
+  screen = screen_after(at_once)
+  expect screen.contains("[Shut]") and screen.contains("[Full]") and not screen.contains("Paused")
+  expect screen_after(at_once + [:keys(1s, " "), :wait(10ms)]).contains("[Off]")
 }
 
 type Ticks = Int where 1 <= it <= 8
