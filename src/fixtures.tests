@@ -1,10 +1,11 @@
-// Short lines for the tests. A new train stands with car 1's door at a platform that's -9 steps
-// along, and each other car's is 6 steps behind the one before.
+// Short lines and small helpers that the tests share.
 import ./consist { Car }
 import ./door { Platform }
 import ./route { Station }
 import ./track { Section, Slope, Track }
 
+// A new train stands with car 1's door at a platform that's -9 steps along, and each other car's is
+// 6 steps behind the one before.
 pub fn halt(steps_along: Int, cars: List<Car>, slope: Slope? = none) -> Station {
   Station { name: "Halt", platform: Platform { steps_along }, cars, seconds_allowed: 10, slope }
 }
@@ -21,3 +22,8 @@ pub fn changing_at(steps: Int, before: Slope, beyond: Slope) -> Track {
 }
 
 pub fn endless(slope: Slope) -> Track { changing_at(0, slope, slope) }
+
+// Where some text begins in a line of the screen.
+pub fn column_of(text: Str, line: Str) -> Int {
+  line[..line.find_bytes(text) else panic("{text} isn't in {line}")].char_count()
+}

@@ -1,4 +1,4 @@
-import ./fixtures { endless, halt }
+import ./fixtures { column_of, endless, halt }
 import ./route { Station }
 import ./train { Controls, Train }
 
@@ -8,11 +8,9 @@ fn ruler(alignment: Alignment) -> Text {
   frame.text().trim_end()
 }
 
-fn column_of(text: Str, line: Str) -> Int? { line[..try line.find_bytes(text)].char_count() }
-
 // How many columns the marker is past the platform's.
-fn marker_offset(alignment: Alignment) -> Int? {
-  (try column_of("☺", ruler(alignment))) - (try column_of("█", ruler(:short(step))))
+fn marker_offset(alignment: Alignment) -> Int {
+  column_of("☺", ruler(alignment)) - column_of("█", ruler(:short(step)))
 }
 
 // Only a door that's at the platform has its marker there.

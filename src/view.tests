@@ -1,49 +1,11 @@
-// A Session runs the view with no terminal.
 import ./brake
 import ./consist
 import ./door
 import ./driver
-import ./fixtures { halt }
+import ./fixtures { column_of, halt }
 import ./journey { Journey }
+import ./player { Player, ctrl_z, down, left, one_tick, right, up }
 import ./route
-
-const up = "\x1b[A"
-const down = "\x1b[B"
-const right = "\x1b[C"
-const left = "\x1b[D"
-
-type Player { app: App, session: ui.Session, size: (Int, Int) }
-
-fn Player.new(size: (Int, Int) = (80, 24), line: u32 = 1, phase: app.Phase = :driving) -> Player {
-  var player = Player { app: App.new(line, phase), session: ui.Session.new(size), size }
-  _ = player.screen()
-  player
-}
-
-fn Player.screen(edit self) -> Text {
-  edit game = @app
-  size = @size
-  frame = @session.render((edit provider) => with ui.View = edit provider { show(edit game, size) })
-  frame.text()
-}
-
-fn Player.press(edit self, keys: Str) {
-  @session.send_keys(keys)
-  _ = @screen()
-}
-
-fn Player.resize(edit self, size: (Int, Int)) {
-  @size = size
-  @session.resize(size)
-  _ = @screen()
-}
-
-fn Player.wait(edit self, ticks: Int) {
-  for _ in 0..ticks {
-    @session.advance(tick)
-    _ = @screen()
-  }
-}
 
 fn controls_after(keys: Str) -> Controls {
   var player = Player.new()
@@ -68,7 +30,7 @@ test "the gauges show the brake on its way down the train" {
   var player = Player.new()
   player.press(" ")
   player.wait(15)
-  expect player.screen().contains("··········  ··········  ━·········  ━━━·······  ━━━━━·····")
+  player.expect_to_see(["··········  ··········  ━·········  ━━━·······  ━━━━━·····"])
 }
 
 test "the couplings are drawn sagging at rest, taut under power and squashed under the brake" {
@@ -79,49 +41,38 @@ test "the couplings are drawn sagging at rest, taut under power and squashed und
   expect player.screen().count("▀───▀") == 4 and player.screen().contains("4.5 steps a second")
   player.press(" ")
   player.wait(45)
-  expect player.screen().contains("▀╫▀")
-}
-
-// The train starts with car 1's door at a platform that's -9 steps along.
-fn player_at(steps_along: Int, cars: List<consist.Car>) -> Player {
-  var player = Player.new()
-  player.app.run = Journey.new([halt(steps_along, cars)])
-  player
+  player.expect_to_see(["▀╫▀"])
 }
 
 test "the signs say who gets off, how far it is and how the time stands" {
-  var player = player_at(20, [1, 3])
+  var player = Player.new(only_station: halt(20, [1, 3]))
   screen = player.screen()
   expect screen.contains("1/1 Halt") and screen.contains("☺ Car 1   ☺ Car 3")
   expect screen.contains("Car 1's door has 28.5 steps to go.") and screen.contains("Due in 10 s")
   expect screen.count("▼▼") == 2
   player.wait(13 * 20)
-  expect player.screen().contains("3 s late")
+  player.expect_to_see(["3 s late"])
 }
 
 test "a passenger is seen to get off, and then the next door is called" {
-  var player = player_at(-9, [1, 3])
+  var player = Player.new(only_station: halt(-9, [1, 3]))
   player.wait(1)
-  expect player.screen().contains("Car 1's door is open.") and player.screen().contains("▀  ▀")
+  player.expect_to_see(["Car 1's door is open.", "▀  ▀"])
   player.wait(24)
   screen = player.screen()
   expect screen.contains("✓ Car 1") and screen.contains("██ ☺") and screen.contains("Car 3's door")
 }
 
 test "an overshoot is shown, and a passenger who's carried past complains" {
-  var player = player_at(-10, [1, 3])
-  expect player.screen().contains("Car 1's door is 0.1 steps past.")
+  var player = Player.new(only_station: halt(-10, [1, 3]))
+  player.expect_to_see(["Car 1's door is 0.1 steps past."])
   player.press("d")
   player.wait(40)
-  expect player.screen().contains("My stop!") and player.screen().contains("✗ Car 1")
-}
-
-fn column_of(text: Str, line: Str) -> Int {
-  line[..line.find_bytes(text) else panic("{text} isn't in {line}")].char_count()
+  player.expect_to_see(["My stop!", "✗ Car 1"])
 }
 
 test "a stopped door is drawn above the platform just when it overlaps" (ticks: u8, steps: u8) {
-  var player = player_at(-10 + Int(steps) % 4, [2])
+  var player = Player.new(only_station: halt(-10 + Int(steps) % 4, [2]))
   for _ in 0..ticks % 64 { player.app.run.tick(Controls { throttle: :crawl }) }
   for _ in 0..200 { player.app.run.tick(Controls { handle: :full }) }
   stopped = player.app.run.train
@@ -146,17 +97,17 @@ test "a cup splashes when it's jolted, and then shows what's left" {
 }
 
 test "the record comes up after the last station, and offers this line or the next" {
-  var player = player_at(-9, [1])
+  var player = Player.new(only_station: halt(-9, [1]))
   player.wait(25 + 39)
   expect player.screen().contains("End of the line") and not player.screen().contains("record")
   player.wait(1)
-  expect player.screen().contains("Journey record for line 1")
-  expect player.screen().contains("Flawless.")
+  player.expect_to_see(["Journey record for line 1"])
+  player.expect_to_see(["Flawless."])
 
   (key, line) = each(("r", 1), ("\r", 2))
   player.press(key)
   expect player.app.run.calls.map(call => call.station) == route.generate(u32(line))
-  expect player.screen().contains("1/5")
+  player.expect_to_see(["1/5"])
 }
 
 test "the landscape slides by, and the engine smokes while it's working" {
@@ -169,8 +120,7 @@ test "the landscape slides by, and the engine smokes while it's working" {
 }
 
 test "nothing happens until the briefing has been read" {
-  var player = Player.new()
-  player.app = App.new(1, :briefing)
+  var player = Player.new(phase: :briefing)
   player.press("ddd")
   player.wait(100)
   expect player.screen().contains("spill the tea.") and player.app.controls == Controls {}
@@ -180,8 +130,7 @@ test "nothing happens until the briefing has been read" {
 }
 
 test "each line of the briefing fits in its box" {
-  var player = Player.new()
-  player.app.phase = :briefing
+  var player = Player.new(phase: :briefing)
   screen = player.screen()
   for line in briefing(:level).lines() { expect screen.contains(line) }
 }
@@ -192,7 +141,7 @@ test "a pause stops the train and the clock, and then they carry on" {
   player.wait(30)
   player.press(each("p", "q", "\x1b"))
   player.wait(100)
-  expect player.screen().contains("Paused")
+  player.expect_to_see(["Paused"])
   player.press("\r")
   player.wait(30)
 
@@ -218,31 +167,6 @@ table outcome_on_line_7(phase: app.Phase, key: Str) -> Outcome {
   _                                 | _                     => :stays
 }
 
-// An App has no `==`, because of the history that its brake keeps for the proofs.
-fn Player.expect_app(self, expected: App) {
-  expect (@app.line, @app.phase, @app.controls)
-    == (expected.line, expected.phase, expected.controls)
-  expect @app.release_wait == expected.release_wait
-  expect @app.terrain == expected.terrain and @app.run.track == expected.run.track
-  expect @app.run.calls == expected.run.calls
-  expect @app.run.train.fronts == expected.run.train.fronts
-  for car in 1..=consist.car_count {
-    expect @app.run.cup(car) == expected.run.cup(car)
-    expect @app.run.train.brake.pressure(car) == expected.run.train.brake.pressure(car)
-  }
-}
-
-// A player who is two seconds down line 7, with both levers moved.
-fn player_under_way(phase: app.Phase, terrain: Terrain = :level) -> Player {
-  var player = Player.new()
-  player.app = App.new(7, :driving, terrain)
-  player.press("dddss")
-  for _ in 0..40 { player.app.tick() }
-  player.app.phase = phase
-  _ = player.screen()
-  player
-}
-
 fn at_the_start(line: u32, terrain: Terrain, phase: app.Phase) -> App {
   stations = if terrain is :hills { route.generate_hills(line) } else { route.generate(line) }
   App { line, terrain, run: Journey.new(stations), phase }
@@ -252,7 +176,8 @@ test "on each screen, each key does its own job and nothing else" {
   phase = each(app.Phase.briefing, :driving, :paused, :ending(5), :finished)
   key = each("\r", "\x1b", "p", "P", "q", "Q", "r", "R", "h", "H", "x")
   (terrain, other) = each((Terrain.level, Terrain.hills), (:hills, :level))
-  var player = player_under_way(phase, terrain)
+  var player = Player.new(7, terrain)
+  player.get_under_way(phase)
   before = player.app
   player.press(key)
 
@@ -267,7 +192,8 @@ test "on each screen, each key does its own job and nothing else" {
 }
 
 test "behind a notice, neither the levers nor the train nor the clock can move" {
-  var player = player_under_way(each(app.Phase.briefing, :paused, :finished))
+  var player = Player.new(7)
+  player.get_under_way(each(app.Phase.briefing, :paused, :finished))
   before = player.app
   player.press(each("a", "s", " ", "b", "B", up))
   player.wait(3)
@@ -275,8 +201,7 @@ test "behind a notice, neither the levers nor the train nor the clock can move" 
 }
 
 test "the line after the last number is line 0" {
-  var player = Player.new()
-  player.app = App.new(4_294_967_295, :finished)
+  var player = Player.new(4_294_967_295, phase: :finished)
   player.press("\r")
   player.expect_app(App.new(0, :driving))
 }
@@ -303,8 +228,7 @@ test "it takes a second Q to quit a journey" {
 }
 
 test "a screen of any size can be drawn" (columns: u8, rows: u8, phase: app.Phase) {
-  var player = Player.new((Int(columns), Int(rows)))
-  player.app.phase = phase
+  var player = Player.new(phase: phase, size: (Int(columns), Int(rows)))
   _ = player.screen()
 }
 
@@ -313,12 +237,10 @@ test "no run of keys breaks the game, or opens a door away from a platform" (
 ) {
   set_time_limit(120s)
   keys = ["d", "d", "a", "s", "w", " ", "b", "p", "r", "\r"]
-  var player = player_at(each(-9, -7), [1, 2, 3, 4])
+  var player = Player.new(only_station: halt(each(-9, -7), [1, 2, 3, 4]))
   for (key, ticks) in moves.first_items(20) {
     player.press(keys[key % keys.size])
-    if player.app.phase is :driving {
-      for _ in 0..ticks % 64 { player.app.tick() }
-    }
+    if player.app.phase is :driving { player.skip(ticks % 64) }
 
     screen = player.screen()
     if player.app.phase is :driving and screen.contains("is open") {
@@ -342,24 +264,23 @@ fn key_toward(wanted: Controls, game: App) -> Text? {
 
 test "a line can be driven flawlessly at the keyboard, with at most a key a tick" (line: u32) {
   set_time_limit(120s)
-  var player = Player.new()
-  player.app = App.new(line, :driving, each(Terrain.all))
+  var player = Player.new(line, each(Terrain.all))
   for _ in 0..600 * units.ticks_per_second {
     if player.app.phase is :finished { break }
 
     wanted = driver.choose_controls(player.app.run, player.app.controls)
     if key_toward(wanted, player.app) is some(key) { player.press(key) }
-    player.app.tick()
+    player.skip(1)
   }
 
-  expect player.screen().contains("Demerits: 0") and player.screen().contains("Flawless.")
+  player.expect_to_see(["Demerits: 0", "Flawless."])
 }
 
 test "all down a line, each door opens over a platform that has its station's name" {
   var player = Player.new(), doors_opened = Set<(Int, Int)>()
   while player.app.run.next_call() is some(index) {
     player.app.controls = driver.choose_controls(player.app.run, player.app.controls)
-    player.app.tick()
+    player.skip(1)
     call = player.app.run.calls[index]
     car = call.station.cars.first_where(car => call.door(car) == :open(1)) else continue
     doors_opened.add((index, car))  // A door that slams on the rebound opens more than once.
@@ -378,9 +299,9 @@ test "all down a line, each door opens over a platform that has its station's na
 }
 
 test "the whole record is on the screen" {
-  var player = Player.new((80, each(24, 20)))
+  var player = Player.new(size: (80, each(24, 20)))
   player.press("ddd")
-  while player.app.phase is not :finished { player.app.tick() }
+  while player.app.phase is not :finished { player.skip(1) }
   screen = player.screen()
   for line in record.lines(player.app.run.calls) { expect screen.contains(line) }
   for station in route.generate(1) { expect screen.contains(station.name) }
@@ -389,18 +310,13 @@ test "the whole record is on the screen" {
 test "the screen shows where the keys have put the levers" {
   var player = Player.new()
   player.press("dss")
-  expect player.screen().contains("[Crawl]") and player.screen().contains("[Firm]")
+  player.expect_to_see(["[Crawl]", "[Firm]"])
 }
 
 test "a short terminal loses only sky" {
-  var whole = Player.new(), short = Player.new((80, 20))
+  var whole = Player.new(), short = Player.new(size: (80, 20))
   (whole_screen, short_screen) = (whole.screen(), short.screen())
   expect short_screen.lines() == whole_screen.lines()[..1] + whole_screen.lines()[5..]
-}
-
-fn Player.expect_to_see(edit self, texts: [Str]) {
-  screen = @screen()
-  for text in texts { expect screen.contains(text) }
 }
 
 fn request_for_room(size: (Int, Int)) -> Text {
@@ -409,7 +325,7 @@ fn request_for_room(size: (Int, Int)) -> Text {
 
 test "a game that starts too small asks for room, and then shows the briefing" {
   size = each((60, 24), (79, 20), (80, 19))
-  var player = Player.new(size, 7, :briefing)
+  var player = Player.new(7, phase: :briefing, size: size)
   expect player.screen().trim_end() == request_for_room(size)
   player.press("\rD ")
   player.resize((80, 24))
@@ -417,7 +333,7 @@ test "a game that starts too small asks for room, and then shows the briefing" {
 }
 
 test "at 80 by 20 the whole briefing shows, and Enter drives" {
-  var player = Player.new((80, 20), 7, :briefing)
+  var player = Player.new(7, phase: :briefing, size: (80, 20))
   player.expect_to_see(briefing(:level).lines())
   player.expect_to_see(["The Smallest Station", "Enter drive   H hills   Q quit"])
   player.press("\r")
@@ -425,7 +341,7 @@ test "at 80 by 20 the whole briefing shows, and Enter drives" {
 }
 
 test "the request for room follows each resize, and is cut off where it doesn't fit" {
-  var player = Player.new((60, 24))
+  var player = Player.new(size: (60, 24))
   for size in [(30, 8), (18, 4), (200, 19), (79, 60)] {
     player.resize(size)
     expect player.screen().trim_end() == request_for_room(size)
@@ -438,7 +354,7 @@ test "the request for room follows each resize, and is cut off where it doesn't 
 }
 
 test "a journey that ran out of room is paused, and carries on as if P had paused it" {
-  var player = Player.new(line: 7), paused = Player.new(line: 7)
+  var player = Player.new(7), paused = Player.new(7)
   player.press("dd")
   player.wait(60)
   player.resize((80, 12))
@@ -464,14 +380,14 @@ test "a journey that ran out of room is paused, and carries on as if P had pause
 }
 
 test "a resize that leaves room doesn't pause" {
-  var player = Player.new((120, 40), 7)
+  var player = Player.new(7, size: (120, 40))
   player.resize((80, 20))
   player.wait(20)
   expect player.app.phase is :driving and player.screen().contains("Due in 34 s")
 }
 
 test "a passenger in an open door needs just the ticks that they had left" {
-  var player = player_at(-9, [1, 3])
+  var player = Player.new(only_station: halt(-9, [1, 3]))
   player.wait(10)
   player.resize((40, 10))
   player.wait(10 * 20)
@@ -486,7 +402,7 @@ test "a passenger in an open door needs just the ticks that they had left" {
 }
 
 test "running out of room just after the journey ends brings up its record" {
-  var player = player_at(-9, [1])
+  var player = Player.new(only_station: halt(-9, [1]))
   player.wait(30)
   ended = player.app
   expect ended.phase is :ending(_)
@@ -524,7 +440,9 @@ test "without room, Q quits and no other key does anything, whichever screen was
     left,
     right,
   )
-  var player = player_under_way(phase), untouched = player_under_way(phase_after)
+  var player = Player.new(7), untouched = Player.new(7)
+  player.get_under_way(phase)
+  untouched.get_under_way(phase_after)
   player.resize(each((1, 1), (79, 24)))
   player.press(key)
   expect player.session.has_quit() == (key is "q" | "Q")
@@ -538,9 +456,10 @@ test "without room, Q quits and no other key does anything, whichever screen was
 }
 
 test "a tick that falls due just as the terminal shrinks doesn't happen" {
-  var player = player_under_way(:driving)
+  var player = Player.new(7)
+  player.get_under_way(:driving)
   before = player.app
-  player.session.advance(tick)
+  player.session.advance(one_tick)
   player.resize((80, 12))
   player.expect_app(App { ..before, phase: :paused })
 }
@@ -553,12 +472,13 @@ test "resizing never changes how a journey goes" (moves: List<(u8, u8, Columns, 
 
   // B's lock outlasts these short runs, so they're tried without it too.
   keys = each("ddasw ", "ddasw b").chars.map(key => "{key}")
-  var player = player_at(-9, [1, 2, 3, 4]), steady = player_at(-9, [1, 2, 3, 4])
+  var player = Player.new(only_station: halt(-9, [1, 2, 3, 4]))
+  var steady = Player.new(only_station: halt(-9, [1, 2, 3, 4]))
   for (key, ticks, columns, rows) in moves.first_items(12) {
     player.press(keys[key % keys.size])
     steady.press(keys[key % keys.size])
     player.wait(ticks % 8)
-    for _ in 0..ticks % 8 { steady.app.tick() }
+    steady.skip(ticks % 8)
     if steady.app.phase is not :driving { break }
 
     player.resize((columns, rows))
@@ -577,11 +497,11 @@ test "resizing never changes how a journey goes" (moves: List<(u8, u8, Columns, 
 }
 
 test "any size with room shows the whole train, the clock, the ruler and both levers" {
-  var player = Player.new((each(80, 81, 133, 1000), each(20, 21, 24, 100)), 7)
+  var player = Player.new(7, size: (each(80, 81, 133, 1000), each(20, 21, 24, 100)))
 
   // The train is longest when all four couplings are taut.
   player.press("dd")
-  for _ in 0..200 { player.app.tick() }
+  player.skip(200)
   screen = player.screen()
   expect screen.count("▀───▀") == 4
   expect screen.count("▗▄▄▄▄▄▄▄▄▖") == 4 and screen.contains("█░░█▄▟▄██▖")
@@ -594,7 +514,7 @@ test "any size with room shows the whole train, the clock, the ruler and both le
 }
 
 test "H swaps the line on the briefing, and does nothing while driving or paused" {
-  var player = Player.new(line: 7, phase: :briefing)
+  var player = Player.new(7, phase: :briefing)
   player.expect_to_see(["Due in 35 s", "H hills", "about 35 steps"])
   player.press("h")
   player.expect_to_see(["The Smallest Station", "Due in 39 s", "H level"])
@@ -606,28 +526,21 @@ test "H swaps the line on the briefing, and does nothing while driving or paused
   player.expect_app(at_the_start(7, :hills, :driving))
 }
 
-fn player_on_hill_line_7(size: (Int, Int), phase: app.Phase) -> Player {
-  var player = Player.new(size)
-  player.app = App.new(7, phase, :hills)
-  _ = player.screen()
-  player
-}
-
 test "at 80 by 20, a hill line's briefing and pause show whole, and are about slopes" {
   (phase, title, keys) = each(
     (app.Phase.briefing, "The Smallest Station", "Enter drive   H level   Q quit"),
     (:paused, "Paused on hill line 7", "Enter carry on   R start again   Q quit"),
   )
-  var player = player_on_hill_line_7((80, 20), phase)
+  var player = Player.new(7, :hills, phase, size: (80, 20))
   player.expect_to_see(briefing(:hills).lines())
   player.expect_to_see([title, keys, "25 steps up a steep climb", "╰{"─".repeat(62)}╯"])
   expect not player.screen().contains("35 steps")
 }
 
 test "at 80 by 20, a hill line's whole record shows, and H leaves no trace of the hills" {
-  var player = player_on_hill_line_7((80, 20), :driving)
+  var player = Player.new(7, :hills, size: (80, 20))
   player.press("ddd")
-  while player.app.phase is not :finished { player.app.tick() }
+  while player.app.phase is not :finished { player.skip(1) }
   player.expect_to_see(record.lines(player.app.run.calls))
   player.expect_to_see([
     "Journey record for hill line 7",
@@ -640,17 +553,17 @@ test "at 80 by 20, a hill line's whole record shows, and H leaves no trace of th
   ])
 
   player.press("h")
-  var level = Player.new((80, 20), 7)
+  var level = Player.new(7, size: (80, 20))
   expect player.screen() == level.screen() and player.screen().contains("Due in 35 s")
   for text in ["↗", "↘", " → ", "level"] { expect not player.screen().contains(text) }
 }
 
 test "any size with room shows a hill line's slopes, beside all that's needed to drive" {
-  var player = player_on_hill_line_7((each(80, 81, 133, 1000), each(20, 21, 24, 100)), :driving)
+  var player = Player.new(7, :hills, size: (each(80, 81, 133, 1000), each(20, 21, 24, 100)))
   player.press("dd")
 
   // Car 2's middle has just gone from the fall to the steep climb.
-  while player.app.run.train.fronts[2] < 173 * units.step { player.app.tick() }
+  while player.app.run.train.fronts[2] < 173 * units.step { player.skip(1) }
   player.expect_to_see([
     "2/5 Thimble Green, steep climb",
     "Car 4 ↘     Car 3 ↘     Car 2 ↗↗    Car 1 ↗↗    Engine ↗↗",
@@ -663,14 +576,11 @@ test "any size with room shows a hill line's slopes, beside all that's needed to
   player.expect_to_see(["█░░█▄▟▄██▖", "Due in", "Approach", "[Half]", "[Off]"])
 }
 
-// A player who has driven line 7 on Half for 3 seconds, and has just pressed B.
-fn player_in_emergency(terrain: Terrain = :level, size: (Int, Int) = (80, 24)) -> Player {
-  var player = Player.new(size)
-  player.app = App.new(7, :driving, terrain)
-  player.press("dd")
-  player.wait(3 * 20)
-  player.press("b")
-  player
+// Drives on Half for 3 seconds, and presses B.
+fn Player.brake_in_emergency(edit self) {
+  @press("dd")
+  @wait(3 * 20)
+  @press("b")
 }
 
 fn locked_for(ticks: Int) -> Controls {
@@ -680,7 +590,8 @@ fn locked_for(ticks: Int) -> Controls {
 fn Player.engine_pressure(self) -> Int { @app.run.train.brake.pressure(consist.engine) }
 
 test "B shuts off and brakes at once, wherever the levers were, and even as the journey ends" {
-  var player = player_under_way(each(app.Phase.driving, :ending(5)), each(Terrain.all))
+  var player = Player.new(7, each(Terrain.all))
+  player.get_under_way(each(app.Phase.driving, :ending(5)))
   player.app.controls = Controls {
     throttle: each(train.Throttle.all),
     handle: each(brake.Handle.all),
@@ -693,7 +604,8 @@ test "B shuts off and brakes at once, wherever the levers were, and even as the 
 }
 
 test "the lock refuses every lever's key for 100 ticks, and none of them counts later" {
-  var player = player_in_emergency()
+  var player = Player.new(7)
+  player.brake_in_emergency()
   key = each("w", "a", "s", "d", "W", "D", up, down, left, right, " ", "b", "B")
   for ticks_left in reverse 1..=100 {
     player.press(key)
@@ -706,7 +618,8 @@ test "the lock refuses every lever's key for 100 ticks, and none of them counts 
 }
 
 test "as soon as the lock ends, Space releases the brake, which comes off as slowly as ever" {
-  var player = player_in_emergency()
+  var player = Player.new(7)
+  player.brake_in_emergency()
   player.wait(2 * 20)
   player.press("{right}{up} b")
   player.expect_to_see(["[Shut]", "[Full]", "Emergency 3 s"])
@@ -721,7 +634,8 @@ test "as soon as the lock ends, Space releases the brake, which comes off as slo
 }
 
 test "neither a pause nor a small terminal changes how long the lock lasts" {
-  var player = player_in_emergency()
+  var player = Player.new(7)
+  player.brake_in_emergency()
   player.wait(2 * 20)
   if each(true, false) { player.press("p") } else { player.resize((80, 12)) }
   player.wait(10 * 20)
@@ -740,7 +654,8 @@ test "neither a pause nor a small terminal changes how long the lock lasts" {
 test "a new journey has no lock" {
   (phase, key) =
     each((app.Phase.paused, "r"), (:finished, "r"), (:finished, "\r"), (:finished, "h"))
-  var player = player_in_emergency()
+  var player = Player.new(7)
+  player.brake_in_emergency()
   player.wait(2 * 20)
   player.app.phase = phase
   _ = player.screen()
@@ -758,13 +673,12 @@ test "B on the briefing or the pause does nothing once the journey goes on" {
 }
 
 test "B at rest leaves a door open, and the record as it would have been" {
-  var player = Player.new(line: 7)
-  player.app = App.new(7, :driving, each(Terrain.all))
+  var player = Player.new(7, each(Terrain.all))
   car = player.app.run.calls[0].station.cars[0]
   while player.app.run.calls[0].door(car) is not :open(_)
       or player.app.run.train.speeds.any(speed => speed != 0) {
     player.app.controls = driver.choose_controls(player.app.run, player.app.controls)
-    player.app.tick()
+    player.skip(1)
   }
 
   var without = copy player.app
@@ -782,12 +696,11 @@ test "B at rest leaves a door open, and the record as it would have been" {
 // Presses these keys on line 7, one every half a second, over and over. Returns where the train
 // ends up, and its record's totals.
 fn outcome_of(keys: Str, terrain: Terrain) -> (List<Int>, Text) {
-  var player = Player.new()
-  player.app = App.new(7, :driving, terrain)
+  var player = Player.new(7, terrain)
   while player.app.phase is :driving {
     for key in keys.chars {
       player.press("{key}")
-      for _ in 0..10 { player.app.tick() }
+      player.skip(10)
     }
   }
 
@@ -806,7 +719,8 @@ test "a journey without B runs and scores as it always has" {
 }
 
 test "the screen counts the lock down from 5, and then shows no more of it" {
-  var player = player_in_emergency()
+  var player = Player.new(7)
+  player.brake_in_emergency()
   player.expect_to_see(["[Shut]", "[Full]", "Emergency 5 s"])
   player.wait(1)
   player.expect_to_see(["··········  ··········  ··········  ··········  ━━━━━━━━━━"])
@@ -819,7 +733,8 @@ test "the screen counts the lock down from 5, and then shows no more of it" {
 }
 
 test "at 80 by 20 on a hill line, the countdown covers neither lever nor the speed" {
-  var player = player_in_emergency(:hills, (80, 20))
+  var player = Player.new(7, :hills, size: (80, 20))
+  player.brake_in_emergency()
   speed = units.in_steps(player.app.run.train.speeds[consist.engine] * 20)
   player.expect_to_see([
     " Throttle [Shut]    Crawl    Half     Full                {speed} steps a second",
@@ -829,8 +744,7 @@ test "at 80 by 20 on a hill line, the countdown covers neither lever nor the spe
 
 test "at 80 by 20, the briefing, the pause and the line of keys each list B, and show whole" {
   terrain = each(Terrain.all)
-  var player = Player.new((80, 20))
-  player.app = App.new(7, :briefing, terrain)
+  var player = Player.new(7, terrain, :briefing, size: (80, 20))
   for (keys, last_line) in [("", "Enter drive"), ("\rp", "Enter carry on")] {
     player.press(keys)
     player.expect_to_see(briefing(terrain).lines())
@@ -844,7 +758,7 @@ test "at 80 by 20, the briefing, the pause and the line of keys each list B, and
 }
 
 test "a held Space keeps the brake on, and stops the train just where one tap does" {
-  var player = Player.new(line: 7)
+  var player = Player.new(7)
   player.press("dd")
   player.wait(6 * 20)
   start = player.app.run.train.fronts[consist.engine]
@@ -866,7 +780,7 @@ test "a held Space keeps the brake on, and stops the train just where one tap do
 }
 
 test "Space releases only three quarters of a second after the last, and other keys work at once" {
-  var player = Player.new(line: 7)
+  var player = Player.new(7)
   for (ticks, notch) in [
     (0, "[Full]"),
     (14, "[Full]"),
@@ -884,7 +798,7 @@ test "Space releases only three quarters of a second after the last, and other k
 }
 
 test "a pause doesn't count toward the time between two Spaces" {
-  var player = Player.new(line: 7)
+  var player = Player.new(7)
   player.press(" ")
   player.wait(4)
   player.press("p")
@@ -898,7 +812,7 @@ test "a Space in the last journey doesn't hold up one in the next" {
 }
 
 test "a Space that the lock refuses doesn't hold up the next" {
-  var player = Player.new(line: 7)
+  var player = Player.new(7)
   player.press("b")
   player.wait(98)
   player.press(" ")
@@ -936,27 +850,23 @@ test "whatever comes between them, only a Space that's 15 ticks after the last c
 
 // Starts on Half, comes in to the first station at a steady Crawl, presses Space 0.4 seconds after
 // the door reaches the platform, and waits 5 seconds.
-fn player_who_overshot(line: u32, terrain: Terrain) -> Player {
-  var player = Player.new()
-  player.app = App.new(line, :driving, terrain)
-  player.press("dd")
-  player.wait(5 * 20)
-  player.press("a")
-  station = player.app.run.calls[0].station
-  while door.alignment(player.app.run.train, station.cars[0], station.platform) is :short(_) {
-    player.app.tick()
-  }
+fn Player.overshoot(edit self) {
+  @press("dd")
+  @wait(5 * 20)
+  @press("a")
+  station = @app.run.calls[0].station
+  while door.alignment(@app.run.train, station.cars[0], station.platform) is :short(_) { @skip(1) }
 
-  player.wait(8)
-  player.press(" ")
-  player.wait(5 * 20)
-  player
+  @wait(8)
+  @press(" ")
+  @wait(5 * 20)
 }
 
 test "on a climb, the screen says to roll a door back, and that lets its passenger off" {
   (line, overshoot, seconds) =
     each((u32(0), "Car 2's door is 0.7 steps past.", 8), (11, "Car 3's door is 0.6 steps past.", 6))
-  var player = player_who_overshot(line, :hills), ticks = 0
+  var player = Player.new(line, :hills), ticks = 0
+  player.overshoot()
   player.expect_to_see(["{overshoot} Stop, then release to roll it back."])
   player.press(" ")
   while player.app.run.next_call() == 0 and ticks < 20 * 20 {
@@ -968,14 +878,14 @@ test "on a climb, the screen says to roll a door back, and that lets its passeng
 }
 
 test "on the level, the screen says to drive on if a door won't spring back" {
-  var player = player_who_overshot(0, :level)
+  var player = Player.new(0)
+  player.overshoot()
   player.expect_to_see(["Car 2's door is 0.9 steps past. If it won't spring back, drive on."])
 }
 
-const ctrl_z = "\x1a"
-
 test "after Ctrl-Z, the lock has just as long left" {
-  var player = player_in_emergency()
+  var player = Player.new(7)
+  player.brake_in_emergency()
   player.wait(2 * 20)
   player.press(ctrl_z)
   player.wait(5 * 20)
@@ -984,7 +894,7 @@ test "after Ctrl-Z, the lock has just as long left" {
 }
 
 test "Ctrl-Z just after the journey ends brings up its record" {
-  var player = player_at(-9, [1])
+  var player = Player.new(only_station: halt(-9, [1]))
   player.wait(30)
   ended = player.app
   expect ended.phase is :ending(_)
@@ -994,7 +904,8 @@ test "Ctrl-Z just after the journey ends brings up its record" {
 }
 
 test "Ctrl-Z leaves the briefing, the pause and the record as they were" {
-  var player = player_under_way(each(app.Phase.briefing, :paused, :finished))
+  var player = Player.new(7)
+  player.get_under_way(each(app.Phase.briefing, :paused, :finished))
   before = player.app
   screen = player.screen()
   player.press(ctrl_z)
@@ -1004,24 +915,22 @@ test "Ctrl-Z leaves the briefing, the pause and the record as they were" {
 }
 
 test "on a climb, Light against Half hardly slows a moving train" {
-  var player = Player.new()
-  player.app = App.new(0, :driving, :hills)
+  var player = Player.new(0, :hills)
   player.press("dd")
-  for _ in 0..15 * 20 { player.app.tick() }
+  player.skip(15 * 20)
   player.press("s")
   player.expect_to_see(["[Half]", "[Light]", "4.5 steps a second"])
-  for _ in 0..20 * 20 { player.app.tick() }
+  player.skip(20 * 20)
   player.expect_to_see(["4.1 steps a second"])
 }
 
 test "after a hard stop on a climb, a release can edge the engine forward and lose a door" {
-  var player = Player.new()
-  player.app = App.new(134, :driving, :hills)
+  var player = Player.new(134, :hills)
   player.press("ddd")
   platform = player.app.run.calls[0].station.platform
   while door.alignment(player.app.run.train, 1, platform) is :short(distance)
       and distance > 86 * units.step / 10 {
-    player.app.tick()
+    player.skip(1)
   }
 
   player.expect_to_see(["Car 1's door has 8.6 steps to go."])
