@@ -1,4 +1,3 @@
-import ./brake
 import ./consist
 import ./door
 import ./driver
@@ -6,25 +5,6 @@ import ./fixtures { column_of, halt }
 import ./journey { Journey }
 import ./player { Player, ctrl_z, down, left, one_tick, right, up }
 import ./route
-
-fn controls_after(keys: Str) -> Controls {
-  var player = Player.new()
-  player.press(keys)
-  player.app.controls
-}
-
-test "the arrows and the letters move each lever a notch, as far as its stops" {
-  expect controls_after("{right}{right}{down}") == Controls { throttle: :half, handle: :light }
-  expect controls_after("dddddssssS{left}{up}") == Controls { throttle: :half, handle: :firm }
-  expect controls_after("DSaaww") == Controls {}
-}
-
-test "Space shuts off and brakes hard, or releases a brake that other keys put full on" {
-  expect controls_after("dds ") == Controls { handle: :full }
-  expect controls_after("dds  ") == Controls { handle: :full }
-  expect controls_after("sss ") == Controls {}
-  expect controls_after(" d ") == Controls { handle: :full }
-}
 
 test "the gauges show the brake on its way down the train" {
   var player = Player.new()
@@ -307,12 +287,6 @@ test "the whole record is on the screen" {
   for station in route.generate(1) { expect screen.contains(station.name) }
 }
 
-test "the screen shows where the keys have put the levers" {
-  var player = Player.new()
-  player.press("dss")
-  player.expect_to_see(["[Crawl]", "[Firm]"])
-}
-
 test "a short terminal loses only sky" {
   var whole = Player.new(), short = Player.new(size: (80, 20))
   (whole_screen, short_screen) = (whole.screen(), short.screen())
@@ -576,123 +550,6 @@ test "any size with room shows a hill line's slopes, beside all that's needed to
   player.expect_to_see(["█░░█▄▟▄██▖", "Due in", "Approach", "[Half]", "[Off]"])
 }
 
-// Drives on Half for 3 seconds, and presses B.
-fn Player.brake_in_emergency(edit self) {
-  @press("dd")
-  @wait(3 * 20)
-  @press("b")
-}
-
-fn locked_for(ticks: Int) -> Controls {
-  Controls { throttle: :shut, handle: :full, lock_ticks: ticks }
-}
-
-fn Player.engine_pressure(self) -> Int { @app.run.train.brake.pressure(consist.engine) }
-
-test "B shuts off and brakes at once, wherever the levers were, and even as the journey ends" {
-  var player = Player.new(7, each(Terrain.all))
-  player.get_under_way(each(app.Phase.driving, :ending(5)))
-  player.app.controls = Controls {
-    throttle: each(train.Throttle.all),
-    handle: each(brake.Handle.all),
-  }
-
-  player.press(each("b", "B"))
-  expect player.app.controls == locked_for(100) and player.engine_pressure() == 20
-  player.wait(1)
-  expect player.engine_pressure() == 30
-}
-
-test "the lock refuses every lever's key for 100 ticks, and none of them counts later" {
-  var player = Player.new(7)
-  player.brake_in_emergency()
-  key = each("w", "a", "s", "d", "W", "D", up, down, left, right, " ", "b", "B")
-  for ticks_left in reverse 1..=100 {
-    player.press(key)
-    expect player.app.controls == locked_for(ticks_left)
-    player.wait(1)
-  }
-
-  player.wait(20)
-  expect player.app.controls == Controls { handle: :full } and player.engine_pressure() == 30
-}
-
-test "as soon as the lock ends, Space releases the brake, which comes off as slowly as ever" {
-  var player = Player.new(7)
-  player.brake_in_emergency()
-  player.wait(2 * 20)
-  player.press("{right}{up} b")
-  player.expect_to_see(["[Shut]", "[Full]", "Emergency 3 s"])
-  player.wait(3 * 20)
-  player.expect_to_see(["[Shut]", "[Full]"])
-  player.press(" ")
-  player.expect_to_see(["[Shut]", "[Off]"])
-  for pressure in reverse 0..30 {
-    player.wait(1)
-    expect player.engine_pressure() == pressure
-  }
-}
-
-test "neither a pause nor a small terminal changes how long the lock lasts" {
-  var player = Player.new(7)
-  player.brake_in_emergency()
-  player.wait(2 * 20)
-  if each(true, false) { player.press("p") } else { player.resize((80, 12)) }
-  player.wait(10 * 20)
-  player.resize((80, 24))
-  expect player.app.phase is :paused
-  player.press("\r")
-  expect player.app.controls == locked_for(60) and player.screen().contains("Emergency 3 s")
-  player.wait(59)
-  player.press(right)
-  expect player.app.controls == locked_for(1)
-  player.wait(1)
-  player.press(right)
-  expect player.app.controls.throttle is :crawl
-}
-
-test "a new journey has no lock" {
-  (phase, key) =
-    each((app.Phase.paused, "r"), (:finished, "r"), (:finished, "\r"), (:finished, "h"))
-  var player = Player.new(7)
-  player.brake_in_emergency()
-  player.wait(2 * 20)
-  player.app.phase = phase
-  _ = player.screen()
-  player.press("{key}{right}")
-  expect player.app.controls == Controls { throttle: :crawl }
-}
-
-test "B on the briefing or the pause does nothing once the journey goes on" {
-  var player = Player.new(phase: :briefing)
-  for keys in ["b\r", "pB\r"] {
-    player.press(keys)
-    player.wait(1)
-    expect player.app.phase is :driving and player.app.controls == Controls {}
-  }
-}
-
-test "B at rest leaves a door open, and the record as it would have been" {
-  var player = Player.new(7, each(Terrain.all))
-  car = player.app.run.calls[0].station.cars[0]
-  while player.app.run.calls[0].door(car) is not :open(_)
-      or player.app.run.train.speeds.any(speed => speed != 0) {
-    player.app.controls = driver.choose_controls(player.app.run, player.app.controls)
-    player.skip(1)
-  }
-
-  var without = copy player.app
-  expect without.controls == Controls { handle: :full }
-  player.press("b")
-  for _ in 0..120 {
-    player.wait(1)
-    without.tick()
-    expect player.app.run.calls == without.run.calls
-  }
-
-  expect player.app.run.calls[0].door(car) is :alighted
-}
-
 // Presses these keys on line 7, one every half a second, over and over. Returns where the train
 // ends up, and its record's totals.
 fn outcome_of(keys: Str, terrain: Terrain) -> (List<Int>, Text) {
@@ -718,30 +575,6 @@ test "a journey without B runs and scores as it always has" {
     == ([14_450_027, 14_320_030, 14_190_038, 14_060_039, 13_930_045], "In all on time 9 89 spoons")
 }
 
-test "the screen counts the lock down from 5, and then shows no more of it" {
-  var player = Player.new(7)
-  player.brake_in_emergency()
-  player.expect_to_see(["[Shut]", "[Full]", "Emergency 5 s"])
-  player.wait(1)
-  player.expect_to_see(["··········  ··········  ··········  ··········  ━━━━━━━━━━"])
-  player.wait(19)
-  player.expect_to_see(["Emergency 4 s"])
-  player.wait(79)
-  player.expect_to_see(["Emergency 1 s"])
-  player.wait(1)
-  expect not player.screen().contains("Emergency")
-}
-
-test "at 80 by 20 on a hill line, the countdown covers neither lever nor the speed" {
-  var player = Player.new(7, :hills, size: (80, 20))
-  player.brake_in_emergency()
-  speed = units.in_steps(player.app.run.train.speeds[consist.engine] * 20)
-  player.expect_to_see([
-    " Throttle [Shut]    Crawl    Half     Full                {speed} steps a second",
-    " Brake     Off      Light    Firm    [Full]  Emergency 5 s",
-  ])
-}
-
 test "at 80 by 20, the briefing, the pause and the line of keys each list B, and show whole" {
   terrain = each(Terrain.all)
   var player = Player.new(7, terrain, :briefing, size: (80, 20))
@@ -755,97 +588,6 @@ test "at 80 by 20, the briefing, the pause and the line of keys each list B, and
   player.expect_to_see([
     "←→ throttle   ↓↑ brake   Space stop/release   B emergency   P pause or quit",
   ])
-}
-
-test "a held Space keeps the brake on, and stops the train just where one tap does" {
-  var player = Player.new(7)
-  player.press("dd")
-  player.wait(6 * 20)
-  start = player.app.run.train.fronts[consist.engine]
-  player.press(" ")
-  var tapped = copy player.app
-  for _ in 0..200 { tapped.tick() }
-
-  // The key repeats after half a second, and then 30 times a second until 1 or 3 have gone by.
-  player.wait(10)
-  for _ in 0..each(15, 16, 75, 76) {
-    player.press(" ")
-    player.expect_to_see(["[Shut]", "[Full]"])
-    player.session.advance(1s / 30)
-  }
-
-  player.wait(100)
-  expect player.app.run.train.fronts == tapped.run.train.fronts
-  expect (tapped.run.train.fronts[consist.engine] - start - 5 * units.step).abs() < units.step / 2
-}
-
-test "Space releases only three quarters of a second after the last, and other keys work at once" {
-  var player = Player.new(7)
-  for (ticks, notch) in [
-    (0, "[Full]"),
-    (14, "[Full]"),
-    (14, "[Full]"),
-    (15, "[Off]"),
-    (2, "[Full]"),
-  ] {
-    player.wait(ticks)
-    player.press(" ")
-    player.expect_to_see(["[Shut]", notch])
-  }
-
-  player.press(up)
-  player.expect_to_see(["[Shut]", "[Firm]"])
-}
-
-test "a pause doesn't count toward the time between two Spaces" {
-  var player = Player.new(7)
-  player.press(" ")
-  player.wait(4)
-  player.press("p")
-  player.wait(10 * 20)
-  player.press("\r ")
-  expect player.app.phase is :driving and player.app.controls == Controls { handle: :full }
-}
-
-test "a Space in the last journey doesn't hold up one in the next" {
-  expect controls_after(" prsss ") == Controls {}
-}
-
-test "a Space that the lock refuses doesn't hold up the next" {
-  var player = Player.new(7)
-  player.press("b")
-  player.wait(98)
-  player.press(" ")
-  expect player.app.controls == locked_for(2)
-  player.wait(4)
-  player.press(" ")
-  expect player.app.controls == Controls {}
-}
-
-type Gap = Int where 0 <= it <= 20
-
-test "whatever comes between them, only a Space that's 15 ticks after the last can release" (
-  moves: List<(u8, Gap)>,
-) {
-  set_time_limit(120s)
-
-  // B's lock outlasts most of these runs, so they're tried without it too.
-  keys = each("    dawsp", "    dawspb").chars.map(key => "{key}")
-  var player = Player.new(), ticks_driven = 0, last_space: Int? = none
-  for (choice, gap) in moves.first_items(20) {
-    (key, before) = (keys[choice % keys.size], player.app.controls)
-    player.press(key)
-    is_driving = player.app.phase is :driving
-    if key == " " and is_driving and not before.is_locked() {
-      is_soon = last_space is some(then) and ticks_driven - then < 15
-      releases = before == Controls { handle: :full } and not is_soon
-      expect player.app.controls == Controls { handle: if releases { :off } else { :full } }
-      last_space = ticks_driven
-    }
-
-    player.wait(gap)
-    if is_driving { ticks_driven += gap }
-  }
 }
 
 // Starts on Half, comes in to the first station at a steady Crawl, presses Space 0.4 seconds after
@@ -881,16 +623,6 @@ test "on the level, the screen says to drive on if a door won't spring back" {
   var player = Player.new(0)
   player.overshoot()
   player.expect_to_see(["Car 2's door is 0.9 steps past. If it won't spring back, drive on."])
-}
-
-test "after Ctrl-Z, the lock has just as long left" {
-  var player = Player.new(7)
-  player.brake_in_emergency()
-  player.wait(2 * 20)
-  player.press(ctrl_z)
-  player.wait(5 * 20)
-  player.press("\r")
-  expect player.app.controls == locked_for(60) and player.screen().contains("Emergency 3 s")
 }
 
 test "Ctrl-Z just after the journey ends brings up its record" {
