@@ -204,6 +204,25 @@ test "on either climb, cars that roll back come to rest, so that their doors can
   }
 }
 
+test "after a hard stop on a climb, a release can edge the engine forward and lose a door" {
+  var journey = Journey.new(route.generate_hills(134))
+  platform = journey.calls[0].station.platform
+  while door.alignment(journey.train, 1, platform) is :short(gap) and gap > 86 * units.step / 10 {
+    journey.tick(Controls { throttle: :full })
+  }
+
+  expect door.alignment(journey.train, 1, platform) is :short(gap) and units.in_steps(gap) == "8.6"
+  journey.run(Controls.emergency(), 5 * 20)
+  journey.run(Controls { handle: :full }, 5 * 20)
+  expect door.alignment(journey.train, 1, platform) is :past(gap) and units.in_steps(gap) == "0.7"
+  expect journey.calls[0].door(1) is :waiting
+
+  stopped_at = journey.train.fronts[consist.engine]
+  journey.run(Controls {}, 10 * 20)
+  expect 0 < journey.train.fronts[consist.engine] - stopped_at < units.step / 10
+  expect journey.calls[0].door(1) is :missed
+}
+
 // Returns how far the engine goes before it halts, and all the tea that's spilled in the stop.
 fn stop_from(throttle: train.Throttle, controls: Controls) -> (Int, Int) {
   var journey = Journey.new([halt(1000, [1])])

@@ -1,4 +1,5 @@
 import ./fixtures { changing_at, endless }
+import ./route
 import ./units
 
 fn Train.run(edit self, controls: Controls, ticks: Int, track: Track = Track {}) {
@@ -298,6 +299,16 @@ test "on a slope, the train comes to rest unless the pull and the slope beat the
   } else {
     expect (train.speeds == [0; vehicle_count]) == (push <= train.resistance())
   }
+}
+
+test "on a climb, Light against Half hardly slows a moving train" {
+  // This line's first station is on a climb.
+  track = route.lay_track(route.generate_hills(0))
+  var train = Train.new()
+  train.run(Controls { throttle: :half }, 15 * 20, track)
+  expect units.in_steps(train.speeds[engine] * 20) == "4.5"
+  train.run(Controls { throttle: :half, handle: :light }, 20 * 20, track)
+  expect units.in_steps(train.speeds[engine] * 20) == "4.1"
 }
 
 test "the emergency brake grips no harder than Full, once that has built up" {
