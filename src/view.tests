@@ -1,8 +1,12 @@
+import ./app { Terrain }
+import ./briefing
 import ./door
 import ./fixtures { column_of, halt }
 import ./journey { Journey }
 import ./player { Player, ctrl_z, down, left, one_tick, right, up }
+import ./record
 import ./route
+import ./train { Controls }
 
 test "the gauges show the brake on its way down the train" {
   var player = Player.new()
@@ -110,7 +114,7 @@ test "nothing happens until the briefing has been read" {
 test "each line of the briefing fits in its box" {
   var player = Player.new(phase: :briefing)
   screen = player.screen()
-  for line in briefing(:level).lines() { expect screen.contains(line) }
+  for line in briefing.text(:level).lines() { expect screen.contains(line) }
 }
 
 test "a pause stops the train and the clock, and then they carry on" {
@@ -227,7 +231,7 @@ test "a short terminal loses only sky" {
 
 test "at 80 by 20 the whole briefing shows, and Enter drives" {
   var player = Player.new(7, phase: :briefing, size: (80, 20))
-  player.expect_to_see(briefing(:level).lines())
+  player.expect_to_see(briefing.text(:level).lines())
   player.expect_to_see(["The Smallest Station", "Enter drive   H hills   Q quit"])
   player.press("\r")
   expect player.app.phase is :driving
@@ -269,7 +273,7 @@ test "at 80 by 20, a hill line's briefing and pause show whole, and are about sl
     (:paused, "Paused on hill line 7", "Enter carry on   R start again   Q quit"),
   )
   var player = Player.new(7, :hills, phase, size: (80, 20))
-  player.expect_to_see(briefing(:hills).lines())
+  player.expect_to_see(briefing.text(:hills).lines())
   player.expect_to_see([title, keys, "25 steps up a steep climb", "╰{"─".repeat(62)}╯"])
   expect not player.screen().contains("35 steps")
 }
@@ -318,7 +322,7 @@ test "at 80 by 20, the briefing, the pause and the line of keys each list B, and
   var player = Player.new(7, terrain, :briefing, size: (80, 20))
   for (keys, last_line) in [("", "Enter drive"), ("\rp", "Enter carry on")] {
     player.press(keys)
-    player.expect_to_see(briefing(terrain).lines())
+    player.expect_to_see(briefing.text(terrain).lines())
     player.expect_to_see(["B               emergency brake", last_line, "╰{"─".repeat(62)}╯"])
   }
 
