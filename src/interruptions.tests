@@ -1,5 +1,4 @@
 // What a small terminal and Ctrl-Z do to a game. main.tests tries them on a simulated terminal too.
-import ./app { App }
 import ./fixtures { halt }
 import ./player { Player, ctrl_z, down, left, one_tick, right, up }
 
