@@ -216,6 +216,34 @@ test "as soon as the lock ends, Space releases the brake, which comes off as slo
   }
 }
 
+test "once the lock is over, B starts another, and then Space releases the brake" {
+  var player = Player.new(7)
+  player.press("b")
+  player.wait(102)
+  player.press("b")
+  player.expect_to_see(["Emergency 5 s"])
+  player.wait(102)
+  player.press(" ")
+  player.expect_to_see(["[Shut]", "[Off]"])
+}
+
+test "the levers work as the journey ends, and the countdown then stands still below the record" {
+  var player = Player.new(7)
+  player.press("ddd")
+  while player.app.phase is :driving { player.skip(1) }
+  player.press("a")
+  player.expect_to_see(["End of the line", "[Half]", "[Off]"])
+  player.press(" ")
+  player.expect_to_see(["[Shut]", "[Full]"])
+  player.wait(10)
+  player.press("b")
+  player.wait(30)
+  player.expect_to_see(["Journey record for line 7", "Emergency 4 s"])
+  screen = player.screen()
+  player.wait(10 * 20)
+  expect player.screen() == screen
+}
+
 test "neither a pause nor a small terminal changes how long the lock lasts" {
   var player = Player.new(7)
   player.brake_in_emergency()

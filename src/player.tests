@@ -1,6 +1,7 @@
 // A player for the tests, who presses keys and reads the screen. A Session runs the view for them
 // with no terminal.
 import extra/term_ui as ui
+import extra/tui
 import ./app { App, Phase, Terrain }
 import ./consist
 import ./journey { Journey }
@@ -33,14 +34,13 @@ pub fn Player.new(
   player
 }
 
-pub fn Player.screen(edit self) -> Text {
+pub fn Player.frame(edit self) -> tui.Frame {
   edit game = @app
   size = @size
-  frame =
-    @session.render((edit provider) => with ui.View = edit provider { view.show(edit game, size) })
-
-  frame.text()
+  @session.render((edit provider) => with ui.View = edit provider { view.show(edit game, size) })
 }
+
+pub fn Player.screen(edit self) -> Text { @frame().text() }
 
 pub fn Player.press(edit self, keys: Str) {
   @session.send_keys(keys)

@@ -10,6 +10,46 @@ import ./units
 
 // Following the advice
 
+// The number that the screen shows just before these words.
+fn Player.reading(edit self, words: Str) -> F64 {
+  screen = @screen()
+  (before, some(_)) = screen.cut_text(words) else panic("{words} isn't in {screen}")
+  before.words().last()?.to_float() else panic("there's no number before {words}")
+}
+
+fn Player.wait_with_full_cups(edit self, ticks: Int) {
+  for _ in 0..ticks {
+    @wait(1)
+    expect @screen().count("│██├╮") == 4
+  }
+}
+
+// Waits until a reading is down to `limit`, and then takes some ticks to react.
+fn Player.wait_for(edit self, limit: F64, words: Str, reaction: Int) {
+  while @reading(words) > limit { @wait_with_full_cups(1) }
+  @wait_with_full_cups(reaction)
+}
+
+test "README.md's first stop lets the passenger off in good time, and spills no tea" {
+  (reaction, seconds_in_hand) = each((0, 9), (4, 10), (6, 10))
+  var player = Player.new(7, phase: :briefing)
+  player.press("\rdd")
+  player.wait_with_full_cups(2 * 20 + reaction)
+  player.press("d")
+  player.wait_for(37.0, "steps to go", reaction)
+  player.press("aaas")
+  player.wait_for(1.9, "steps a second", reaction)
+  player.press("wd")
+  player.wait_for(0.5, "steps to go", reaction)
+  player.press(" ")
+  while player.app.run.next_call() == 0 { player.wait_with_full_cups(1) }
+
+  call = player.app.run.calls[0]
+  expect call.station.name == "Narrowly" and call.alighted() == 1 and call.spilled == 0
+  expect call.seconds_in_hand() == seconds_in_hand
+  player.expect_to_see(["2/5 Thimble Green"])
+}
+
 // Starts on Half, comes in to the first station at a steady Crawl, presses Space 0.4 seconds after
 // the door reaches the platform, and waits 5 seconds.
 fn Player.overshoot(edit self) {

@@ -1,5 +1,6 @@
 // The screen that the train is driven by. The picture, the signs and the cab have closer tests of
 // their own.
+import extra/tui
 import ./app { Terrain }
 import ./door
 import ./fixtures { column_of, halt }
@@ -67,6 +68,18 @@ test "the signs say who gets off, how far it is and how the time stands" {
   expect screen.count("▼▼") == 2
   player.wait(13 * 20)
   player.expect_to_see(["3 s late"])
+}
+
+fn Player.style_of(edit self, text: Str) -> tui.Style? {
+  @frame().runs()[0].first_where(run => run.text.contains(text))?.style
+}
+
+test "the clock keeps its usual color until it's late, and is then bold red" {
+  var player = Player.new(7)
+  player.skip(35 * 20 + 10)
+  expect player.style_of("Due in 0 s") == tui.Style {}
+  player.wait(20)
+  expect player.style_of("1 s late") == tui.Style { color: :red, bold: true }
 }
 
 test "a passenger is seen to get off, and then the next door is called" {
