@@ -1,0 +1,117 @@
+// What's proved of each run of `view.show`, which takes the game from `before` to `after`. The
+// numbers are spelled out, so that they check the code's constants.
+import extra/term_ui as ui
+import ./app { App, Phase }
+import ./interruptions
+import ./train { Controls }
+
+spec fn has_room(size: (Int, Int)) -> Bool { size.0 >= 80 and size.1 >= 20 }
+
+spec fn halted(phase: Phase) -> Phase {
+  match phase {
+    :driving => :paused
+    :ending(_) => :finished
+    else => phase
+  }
+}
+
+// Without room, the journey and the levers stay just as they were, and nothing is left running.
+pub spec fn about_room(before: App, after: App, size: (Int, Int)) -> Bool {
+  has_room(size)
+    or (identical(after.run, before.run)
+      and after.controls == before.controls
+      and after.line == before.line
+      and after.terrain == before.terrain
+      and after.phase == halted(before.phase))
+}
+
+pub spec fn about_ctrl_z(before: App, after: App, size: (Int, Int)) -> Bool {
+  suspends_just_when_there_is_room = (interruptions.is_ctrl_z_pressed called) == has_room(size)
+    and (ui.hand_over called) == (interruptions.is_ctrl_z_pressed returned true)
+  leaves_nothing_running =
+    ui.hand_over never called or after.phase is :briefing | :paused | :finished
+
+  // By itself, it halts the game as a small terminal does.
+  changes_nothing_else = ui.hand_over never called
+    or App.tick called
+    or ui.is_pressed returned true
+    or identical(after, App {
+      ..before,
+      phase: halted(before.phase),
+      was_cramped: after.was_cramped,
+    })
+
+  suspends_just_when_there_is_room and leaves_nothing_running and changes_nothing_else
+}
+
+pub spec fn about_time(before: App, after: App, size: (Int, Int)) -> Bool {
+  // This holds at any size.
+  a_stopped_game_waits_for_a_key = if before.phase is :briefing | :paused | :finished {
+    ui.is_pressed returned true
+      or identical(after, App { ..before, was_cramped: after.was_cramped })
+  }
+
+  only_a_key_pauses = if has_room(size) and before.phase is :driving and after.phase is :paused {
+    ui.is_pressed returned true or interruptions.is_ctrl_z_pressed returned true
+  }
+
+  only_ticks_move_the_journey =
+    App.tick called or App.new called or identical(after.run, before.run)
+  nobody_starts_again_while_driving = if before.phase is :driving | :ending(_) {
+    App.new never called
+  }
+
+  a_stopped_game_waits_for_a_key
+    and only_a_key_pauses
+    and only_ticks_move_the_journey
+    and nobody_starts_again_while_driving
+}
+
+pub spec fn about_the_emergency_brake(before: App, after: App, size: (Int, Int)) -> Bool {
+  lock_left = max(before.controls.lock_ticks - App.tick.calls.size, 0)
+
+  // Whatever is pressed, the lock holds the levers, and runs down by just the journey's ticks.
+  holds_the_levers = if App.new never called and lock_left > 0 {
+    after.controls.throttle is :shut
+      and after.controls.handle is :full
+      and after.controls.lock_ticks == lock_left
+  }
+
+  // B starts a lock of 5 seconds. Without it, the driver is never locked out for any longer.
+  is_b_pressed = ui.is_pressed(:char('b')) returned true or ui.is_pressed(:char('B')) returned true
+  only_b_locks = if is_b_pressed {
+    after.controls == Controls { throttle: :shut, handle: :full, lock_ticks: 5 * 20 }
+  } else {
+    after.controls.lock_ticks <= lock_left
+  }
+
+  // B and Space count whenever the levers are free.
+  is_driving = has_room(size) and before.phase is :driving | :ending(_)
+  keys_are_read = if is_driving and before.controls.lock_ticks == 0 {
+    ui.is_pressed(:char('b')) called and ui.is_pressed(:char(' ')) called
+  }
+
+  holds_the_levers and only_b_locks and keys_are_read
+}
+
+pub spec fn about_space(before: App, after: App) -> Bool {
+  wait_left = max(before.release_wait - App.tick.calls.size, 0)
+  is_refused_by_the_lock = if before.controls.lock_ticks > App.tick.calls.size {
+    ui.is_pressed(:char(' ')) never called
+  }
+
+  // Each Space starts a wait of three quarters of a second, which only the journey's ticks run
+  // down.
+  starts_a_wait = if ui.is_pressed(:char(' ')) returned true {
+    after.release_wait == 15
+  } else {
+    App.new called or after.release_wait == wait_left
+  }
+
+  // Until that's over, another Space leaves the brake full on.
+  keeps_the_brake_on = if ui.is_pressed(:char(' ')) returned true and wait_left > 0 {
+    after.controls.throttle is :shut and after.controls.handle is :full
+  }
+
+  is_refused_by_the_lock and starts_a_wait and keeps_the_brake_on
+}
