@@ -34,8 +34,8 @@ pub data App {
   // The ticks until Space can release the brake again.
   release_wait: ReleaseWait = 0,
   phase: Phase,
-  // Whether the terminal is too small, or was a moment ago.
-  was_cramped: Bool = false,
+  // It's set until a moment after the terminal has room again, since Esc is reported late.
+  ignores_escape: Bool = false,
 }
 
 pub fn App.new(line: u32, phase: Phase, terrain: Terrain = :level) -> App {

@@ -13,7 +13,11 @@ const escape_delay = 60ms
 
 pub fn has_room(size: (Int, Int)) -> Bool { size.0 >= min_columns and size.1 >= min_rows }
 
-pub fn ask_for_room(size: (Int, Int)) {
+// Halts the game and asks for room. Only Q and Ctrl-C do anything meanwhile.
+pub fn hold_for_room(edit game: App, size: (Int, Int)) {
+  game.pause()
+  game.ignores_escape = true
+
   // A canvas cuts off what doesn't fit, where a label would end in an ellipsis.
   ui.canvas((edit frame) => {
     frame.put(0, 0, "More room, please.", Style {})
@@ -23,15 +27,12 @@ pub fn ask_for_room(size: (Int, Int)) {
   })
 
   if is_letter_pressed('q') { ui.quit() }
-
-  // Only Q and Ctrl-C do anything here, and Ctrl-Z suspends the program unless it's taken.
-  _ = ui.is_pressed(:char('z'), mods: :ctrl)
 }
 
 // An Esc that was pressed just before there was room again would otherwise end the pause.
 pub fn drop_late_escape(edit game: App) {
   ui.intercept_keys(event => event is :key(:escape, _))
-  if ui.after("late escape", escape_delay) { game.was_cramped = false }
+  if ui.after("late escape", escape_delay) { game.ignores_escape = false }
 }
 
 // This sees the key even under a notice.

@@ -252,6 +252,17 @@ test "Ctrl-Z leaves the screen only if there's room" {
   expect Stdout.out.utf8_lossy().count(leave_screen) == if Terminal.rows == 20 { 2 } else { 1 }
 }
 
+test "Ctrl-Z does nothing without room, even before the signal of the resize arrives" {
+  screen = screen_after([
+    :resize_without_signal(1s, 80, 12),
+    :keys(10ms, ctrl_z),
+    :signal(500ms, :winch),
+    :wait(2s),
+  ])
+  expect screen.contains("More room, please.")
+    and Terminal.set_input_mode(mode: :stopped) never called
+}
+
 test "Ctrl-Z gives the shell the terminal, and the journey comes back paused where it was" {
   driven: List<Step> = [:keys(1s, "\rddd"), :wait(5s)]
   suspended = driven + [:keys(10ms, ctrl_z), :wait(10s)]

@@ -26,8 +26,8 @@ pub spec fn about_room(before: App, after: App, size: (Int, Int)) -> Bool {
 }
 
 pub spec fn about_ctrl_z(before: App, after: App, size: (Int, Int)) -> Bool {
-  suspends_just_when_there_is_room = (interruptions.is_ctrl_z_pressed called) == has_room(size)
-    and (ui.hand_over called) == (interruptions.is_ctrl_z_pressed returned true)
+  suspends_just_when_there_is_room = interruptions.is_ctrl_z_pressed called
+    and (ui.hand_over called) == (has_room(size) and interruptions.is_ctrl_z_pressed returned true)
   leaves_nothing_running =
     ui.hand_over never called or after.phase is :briefing | :paused | :finished
 
@@ -38,7 +38,7 @@ pub spec fn about_ctrl_z(before: App, after: App, size: (Int, Int)) -> Bool {
     or identical(after, App {
       ..before,
       phase: halted(before.phase),
-      was_cramped: after.was_cramped,
+      ignores_escape: after.ignores_escape,
     })
 
   suspends_just_when_there_is_room and leaves_nothing_running and changes_nothing_else
@@ -48,7 +48,7 @@ pub spec fn about_time(before: App, after: App, size: (Int, Int)) -> Bool {
   // This holds at any size.
   a_stopped_game_waits_for_a_key = if before.phase is :briefing | :paused | :finished {
     ui.is_pressed returned true
-      or identical(after, App { ..before, was_cramped: after.was_cramped })
+      or identical(after, App { ..before, ignores_escape: after.ignores_escape })
   }
 
   only_a_key_pauses = if has_room(size) and before.phase is :driving and after.phase is :paused {

@@ -22,25 +22,25 @@ pub fn show(edit game: App, size: (Int, Int)) {
   claim promises.about_the_emergency_brake(old game, game, size)
   claim promises.about_space(old game, game)
 
-  if not interruptions.has_room(size) {
-    game.pause()
-    game.was_cramped = true
-    return interruptions.ask_for_room(size)
-  }
+  has_room = interruptions.has_room(size)
+  if has_room { show_game(edit game) } else { interruptions.hold_for_room(edit game, size) }
 
-  if game.was_cramped { interruptions.drop_late_escape(edit game) }
+  // Left to itself, the library would suspend the program without telling the view. So the key is
+  // taken even without room, where it does nothing.
+  if interruptions.is_ctrl_z_pressed() and has_room {
+    game.pause()
+    ui.hand_over()
+  }
+}
+
+fn show_game(edit game: App) {
+  if game.ignores_escape { interruptions.drop_late_escape(edit game) }
   draw_journey(game)
   match game.phase {
     :briefing => notices.show_briefing(edit game)
     :paused => notices.show_pause(edit game)
     :driving | :ending(_) => drive(edit game)
     :finished => notices.show_record(edit game)
-  }
-
-  // Left to itself, the library would suspend the program without telling the view.
-  if interruptions.is_ctrl_z_pressed() {
-    game.pause()
-    ui.hand_over()
   }
 }
 
