@@ -1,17 +1,11 @@
 // The state of a session of play. There are no ports here, so the caller says when a tick is due.
 import ./journey { Journey }
+import ./levers { Controls, Levers }
 import ./route
-import ./train { Controls }
 import ./units { ticks_per_second }
 
 // The last passenger's exit stays on the screen for this long before the record covers it.
 const curtain_ticks = 2 * ticks_per_second
-
-// A held key can't be told from quick presses, so a Space that follows another by less than this
-// never releases the brake. It's longer than most keyboards wait before they repeat.
-const release_delay = 3 * ticks_per_second / 4
-
-type ReleaseWait = Int where 0 <= it <= release_delay
 
 pub type Phase =
   | briefing
@@ -30,16 +24,14 @@ pub data App {
   line: u32,
   terrain: Terrain = :level,
   run: Journey,
-  controls: Controls = Controls {},
-  // The ticks until Space can release the brake again.
-  release_wait: ReleaseWait = 0,
+  levers: Levers = Levers.new(),
   phase: Phase,
   // It's set until a moment after the terminal has room again, since Esc is reported late.
   ignores_escape: Bool = false,
 }
 
 pub fn App.new(line: u32, phase: Phase, terrain: Terrain = :level) -> App {
-  claim result.controls == Controls { throttle: :shut, handle: :off, lock_ticks: 0 }
+  claim result.levers.controls() == Controls { throttle: :shut, handle: :off, is_emergency: false }
 
   stations = match terrain {
     :level => route.generate(line)
@@ -58,14 +50,6 @@ pub fn App.pause(edit self) {
   }
 }
 
-// Shuts the throttle and puts the brake full on. If that's done already, it releases the brake,
-// unless it was last called too recently.
-pub fn App.stop_or_release(edit self) {
-  stopped = Controls { throttle: :shut, handle: :full }
-  @controls = if @controls == stopped and @release_wait == 0 { Controls {} } else { stopped }
-  @release_wait = release_delay
-}
-
 pub fn App.tick(edit self) {
   // The journey goes on until everyone is off or missed, however late it is, and no longer.
   claim if (old @phase) is :driving {
@@ -73,17 +57,16 @@ pub fn App.tick(edit self) {
   }
 
   // The train doesn't freeze as the journey ends.
-  spec levers = old @controls
-  claim @run.train.brake.follows((old @run).train.brake, levers.handle, levers.is_locked())
+  spec was = old @levers
+  claim @run.train.brake.follows((old @run).train.brake, was.handle, was.emergency.is_running())
 
   // Each tick of the journey takes one off the lock and off Space's wait, and moves neither lever.
-  claim @controls.lock_ticks == max(levers.lock_ticks - 1, 0)
-  claim @controls.throttle == levers.throttle and @controls.handle == levers.handle
-  claim @release_wait == max(old @release_wait - 1, 0)
+  claim @levers.emergency.ticks_left == max(was.emergency.ticks_left - 1, 0)
+  claim @levers.release_wait.ticks_left == max(was.release_wait.ticks_left - 1, 0)
+  claim @levers.throttle == was.throttle and @levers.handle == was.handle
 
-  @run.tick(@controls)
-  @controls.tick()
-  if @release_wait > 0 { @release_wait -= 1 }
+  @run.tick(@levers.controls())
+  @levers.tick()
   match @phase {
     :driving => if @run.next_call() is none { @phase = :ending(curtain_ticks) }
     :ending(ticks) => @phase = if ticks > 1 { :ending(ticks - 1) } else { :finished }

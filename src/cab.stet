@@ -4,8 +4,8 @@ import ./brake { Handle }
 import ./camera
 import ./consist { Vehicle, car_count, engine, vehicle_count }
 import ./journey { Journey }
+import ./levers { Levers, Throttle }
 import ./tea { Cup }
-import ./train { Controls, Throttle }
 import ./units
 
 pub const rows = 6
@@ -17,11 +17,11 @@ const gauge_pitch = 12
 const gauge_columns = 10
 
 // This is just past the last notch of the brake's lever.
-const lock_column = 45
+const countdown_column = 45
 
 const tea_levels = ["_", "▁", "▂", "▃", "▄", "▅", "▆", "▇", "█"]
 
-pub fn draw(edit frame: Frame, run: Journey, controls: Controls) {
+pub fn draw(edit frame: Frame, run: Journey, levers: Levers) {
   train = run.train
   frame.put(1, 1, "Brakes", muted)
   for vehicle in 0..vehicle_count {
@@ -34,19 +34,19 @@ pub fn draw(edit frame: Frame, run: Journey, controls: Controls) {
   for car in 1..=car_count { draw_cup(edit frame, gauge_column(car), 2, run.cup(car)) }
 
   throttles = Throttle.all.map(notch => notch.label)
-  draw_lever(edit frame, 4, "Throttle", throttles, Int(controls.throttle), :green)
+  draw_lever(edit frame, 4, "Throttle", throttles, Int(levers.throttle), :green)
   draw_lever(
     edit frame,
     5,
     "Brake",
     Handle.all.map(notch => notch.label),
-    Int(controls.handle),
+    Int(levers.handle),
     :cyan,
   )
 
-  if controls.is_locked() {
-    seconds = controls.lock_ticks.ceil_div(units.ticks_per_second)
-    frame.put(lock_column, 5, "Emergency {seconds} s", Style { color: :red, bold: true })
+  if levers.emergency.is_running() {
+    seconds = levers.emergency.ticks_left.ceil_div(units.ticks_per_second)
+    frame.put(countdown_column, 5, "Emergency {seconds} s", Style { color: :red, bold: true })
   }
 
   speed = units.in_steps(train.speeds[engine] * units.ticks_per_second)

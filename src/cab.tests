@@ -1,9 +1,10 @@
 import ./fixtures { halt }
+import ./levers { Controls }
 import ./route
 
-fn panel(run: Journey, controls: Controls = Controls {}) -> List<Text> {
+fn panel(run: Journey, shown: Levers = Levers.new()) -> List<Text> {
   var frame = Frame.new((80, rows))
-  draw(edit frame, run, controls)
+  draw(edit frame, run, shown)
   frame.text().lines().map(line => line.pad_end(80))
 }
 
@@ -39,7 +40,8 @@ test "the gauges under a vehicle's name show its own brake and its own cup" {
 
 test "each lever marks just the notch that it's at" {
   (throttle, handle) = (each(Throttle.all), each(Handle.all))
-  lines = panel(Journey.new([]), Controls { throttle, handle }).map(line => line.lower_ascii())
+  shown = levers.set_at(Controls { throttle, handle })
+  lines = panel(Journey.new([]), shown).map(line => line.lower_ascii())
   expect lines[4].starts_with(" throttle") and lines[4].contains("[{throttle.name}]")
   expect lines[5].starts_with(" brake") and lines[5].contains("[{handle.name}]")
   expect lines.sum(line => line.count("[")) == 2
@@ -82,14 +84,16 @@ test "a level line's labels have no marks" {
 }
 
 test "the lock counts down in red beside the brake's lever, and changes nothing else" {
-  (lock_ticks, seconds) = each((100, 5), (81, 5), (80, 4), (41, 3), (21, 2), (20, 1), (1, 1))
+  (ticks_left, seconds) = each((100, 5), (81, 5), (80, 4), (41, 3), (21, 2), (20, 1), (1, 1))
   (run, countdown) = (Journey.new([]), "Emergency {seconds} s")
-  controls = Controls { handle: :full, lock_ticks }
-  (locked, free) = (panel(run, controls), panel(run, Controls { handle: :full }))
+  var emergency = levers.set_at(Controls.emergency())
+  for _ in ticks_left..100 { emergency.tick() }
+  locked = panel(run, emergency)
+  free = panel(run, levers.set_at(Controls { handle: :full }))
   expect locked[..5] == free[..5] and free[5].trim_end().ends_with("[Full]")
   expect locked[5].trim_end() == "{free[5].trim_end()}  {countdown}"
 
   var frame = Frame.new((80, rows))
-  draw(edit frame, run, controls)
+  draw(edit frame, run, emergency)
   expect frame.runs()[5].any(part => part.text == countdown and part.style.color is :red)
 }

@@ -1,4 +1,4 @@
-import ./train { Controls }
+import ./levers { Controls }
 
 // A new train stands with car 1's doorway from 9 to 8.5 steps behind the engine's nose.
 const at_first_door = Platform { steps_along: -9 }

@@ -2,8 +2,8 @@
 import ./consist { Car, car_count, engine }
 import ./door { Platform }
 import ./journey { Journey }
+import ./levers { Controls }
 import ./route { Station }
-import ./train { Controls }
 import ./units { step, ticks_per_second }
 
 const stop = Controls { handle: :full }

@@ -1,10 +1,11 @@
 // One run down the line: the train, and how its call at each station is going.
 import ./consist { Car, car_count, vehicle_count }
 import ./door { Door, is_safe_to_open }
+import ./levers { Controls }
 import ./route { Station }
 import ./tea { Cup }
 import ./track { Track }
-import ./train { Controls, Train }
+import ./train { Train }
 import ./units { ticks_per_second }
 
 pub type Call {
@@ -141,7 +142,7 @@ spec fn total_spill(cups: Cups, before: Train, after: Train) -> Int {
 }
 
 pub fn Journey.tick(edit self, controls: Controls) {
-  claim @train.brake.follows(old @train.brake, controls.handle, controls.is_locked())
+  claim @train.brake.follows(old @train.brake, controls.handle, controls.is_emergency)
 
   // The train runs on the journey's own track, which is the one that's drawn.
   claim @track == old @track

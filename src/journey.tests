@@ -190,7 +190,7 @@ test "on a steep climb, releasing the brake saves a door that's half a step past
 
 test "on either climb, cars that roll back come to rest, so that their doors can open" {
   var running = Journey.new([halt(1000, [4], each(Slope.climb, :steep_climb))])
-  throttle = each(train.Throttle.crawl, :half, :full)
+  throttle = each(levers.Throttle.crawl, :half, :full)
   running.run(Controls { throttle }, 1000)
   for handle in [brake.Handle.light, :firm, :full] {
     for _ in 0..30 {
@@ -224,7 +224,7 @@ test "after a hard stop on a climb, a release can edge the engine forward and lo
 }
 
 // Returns how far the engine goes before it halts, and all the tea that's spilled in the stop.
-fn stop_from(throttle: train.Throttle, controls: Controls) -> (Int, Int) {
+fn stop_from(throttle: levers.Throttle, controls: Controls) -> (Int, Int) {
   var journey = Journey.new([halt(1000, [1])])
   journey.run(Controls { throttle: :crawl }, 200)
   journey.run(Controls { throttle }, 400)

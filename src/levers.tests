@@ -1,16 +1,19 @@
 // The levers, worked by the keys.
 import ./app { Terrain }
-import ./brake
 import ./consist
 import ./driver
 import ./player { Player, ctrl_z, down, left, right, up }
-import ./train { Controls }
-import ./units
+
+// Levers that have just been set so, with no wait for Space.
+pub fn set_at(controls: Controls) -> Levers {
+  emergency = Countdown { ticks_left: if controls.is_emergency { emergency_ticks } else { 0 } }
+  Levers { throttle: controls.throttle, handle: controls.handle, emergency }
+}
 
 fn controls_after(keys: Str) -> Controls {
   var player = Player.new()
   player.press(keys)
-  player.app.controls
+  player.controls()
 }
 
 // The notches
@@ -83,7 +86,7 @@ test "a pause doesn't count toward the time between two Spaces" {
   player.press("p")
   player.wait(10 * 20)
   player.press("\r ")
-  expect player.app.phase is :driving and player.app.controls == Controls { handle: :full }
+  expect player.app.phase is :driving and player.controls() == Controls { handle: :full }
 }
 
 test "a Space in the last journey doesn't hold up one in the next" {
@@ -95,10 +98,10 @@ test "a Space that the lock refuses doesn't hold up the next" {
   player.press("b")
   player.wait(98)
   player.press(" ")
-  expect player.app.controls == locked_for(2)
+  expect player.is_locked_for(2)
   player.wait(4)
   player.press(" ")
-  expect player.app.controls == Controls {}
+  expect player.controls() == Controls {}
 }
 
 type Gap = Int where 0 <= it <= 20
@@ -112,13 +115,13 @@ test "whatever comes between them, only a Space that's 15 ticks after the last c
   keys = each("    dawsp", "    dawspb").chars.map(key => "{key}")
   var player = Player.new(), ticks_driven = 0, last_space: Int? = none
   for (choice, gap) in moves.first_items(20) {
-    (key, before) = (keys[choice % keys.size], player.app.controls)
+    (key, before) = (keys[choice % keys.size], player.controls())
     player.press(key)
     is_driving = player.app.phase is :driving
-    if key == " " and is_driving and not before.is_locked() {
+    if key == " " and is_driving and not before.is_emergency {
       is_soon = last_space is some(then) and ticks_driven - then < 15
       releases = before == Controls { handle: :full } and not is_soon
-      expect player.app.controls == Controls { handle: if releases { :off } else { :full } }
+      expect player.controls() == Controls { handle: if releases { :off } else { :full } }
       last_space = ticks_driven
     }
 
@@ -136,8 +139,9 @@ fn Player.brake_in_emergency(edit self) {
   @press("b")
 }
 
-fn locked_for(ticks: Int) -> Controls {
-  Controls { throttle: :shut, handle: :full, lock_ticks: ticks }
+fn Player.is_locked_for(self, ticks: Int) -> Bool {
+  @controls() == Controls { throttle: :shut, handle: :full, is_emergency: true }
+    and @app.levers.emergency.ticks_left == ticks
 }
 
 fn Player.engine_pressure(self) -> Int { @app.run.train.brake.pressure(consist.engine) }
@@ -145,13 +149,10 @@ fn Player.engine_pressure(self) -> Int { @app.run.train.brake.pressure(consist.e
 test "B shuts off and brakes at once, wherever the levers were, and even as the journey ends" {
   var player = Player.new(7, each(Terrain.all))
   player.get_under_way(each(app.Phase.driving, :ending(5)))
-  player.app.controls = Controls {
-    throttle: each(train.Throttle.all),
-    handle: each(brake.Handle.all),
-  }
+  player.app.levers = set_at(Controls { throttle: each(Throttle.all), handle: each(Handle.all) })
 
   player.press(each("b", "B"))
-  expect player.app.controls == locked_for(100) and player.engine_pressure() == 20
+  expect player.is_locked_for(100) and player.engine_pressure() == 20
   player.wait(1)
   expect player.engine_pressure() == 30
 }
@@ -161,12 +162,12 @@ test "B at rest leaves a door open, and the record as it would have been" {
   car = player.app.run.calls[0].station.cars[0]
   while player.app.run.calls[0].door(car) is not :open(_)
       or player.app.run.train.speeds.any(speed => speed != 0) {
-    player.app.controls = driver.choose_controls(player.app.run, player.app.controls)
+    player.app.levers = set_at(driver.choose_controls(player.app.run, player.controls()))
     player.skip(1)
   }
 
   var without = copy player.app
-  expect without.controls == Controls { handle: :full }
+  expect without.levers.controls() == Controls { handle: :full }
   player.press("b")
   for _ in 0..120 {
     player.wait(1)
@@ -182,7 +183,7 @@ test "B on the briefing or the pause does nothing once the journey goes on" {
   for keys in ["b\r", "pB\r"] {
     player.press(keys)
     player.wait(1)
-    expect player.app.phase is :driving and player.app.controls == Controls {}
+    expect player.app.phase is :driving and player.controls() == Controls {}
   }
 }
 
@@ -192,12 +193,12 @@ test "the lock refuses every lever's key for 100 ticks, and none of them counts 
   key = each("w", "a", "s", "d", "W", "D", up, down, left, right, " ", "b", "B")
   for ticks_left in reverse 1..=100 {
     player.press(key)
-    expect player.app.controls == locked_for(ticks_left)
+    expect player.is_locked_for(ticks_left)
     player.wait(1)
   }
 
   player.wait(20)
-  expect player.app.controls == Controls { handle: :full } and player.engine_pressure() == 30
+  expect player.controls() == Controls { handle: :full } and player.engine_pressure() == 30
 }
 
 test "as soon as the lock ends, Space releases the brake, which comes off as slowly as ever" {
@@ -253,13 +254,13 @@ test "neither a pause nor a small terminal changes how long the lock lasts" {
   player.resize((80, 24))
   expect player.app.phase is :paused
   player.press("\r")
-  expect player.app.controls == locked_for(60) and player.screen().contains("Emergency 3 s")
+  expect player.is_locked_for(60) and player.screen().contains("Emergency 3 s")
   player.wait(59)
   player.press(right)
-  expect player.app.controls == locked_for(1)
+  expect player.is_locked_for(1)
   player.wait(1)
   player.press(right)
-  expect player.app.controls.throttle is :crawl
+  expect player.controls().throttle is :crawl
 }
 
 test "after Ctrl-Z, the lock has just as long left" {
@@ -269,7 +270,7 @@ test "after Ctrl-Z, the lock has just as long left" {
   player.press(ctrl_z)
   player.wait(5 * 20)
   player.press("\r")
-  expect player.app.controls == locked_for(60) and player.screen().contains("Emergency 3 s")
+  expect player.is_locked_for(60) and player.screen().contains("Emergency 3 s")
 }
 
 test "a new journey has no lock" {
@@ -281,7 +282,7 @@ test "a new journey has no lock" {
   player.app.phase = phase
   _ = player.screen()
   player.press("{key}{right}")
-  expect player.app.controls == Controls { throttle: :crawl }
+  expect player.controls() == Controls { throttle: :crawl }
 }
 
 test "the screen counts the lock down from 5, and then shows no more of it" {

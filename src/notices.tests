@@ -1,9 +1,9 @@
 import ./app { Terrain }
 import ./fixtures { halt }
 import ./journey { Journey }
+import ./levers { Controls }
 import ./player { Player, up }
 import ./route
-import ./train { Controls }
 
 // The keys on every screen
 
@@ -83,7 +83,7 @@ test "nothing happens until the briefing has been read" {
   var player = Player.new(phase: :briefing)
   player.press("ddd")
   player.wait(100)
-  expect player.screen().contains("spill the tea.") and player.app.controls == Controls {}
+  expect player.screen().contains("spill the tea.") and player.controls() == Controls {}
   expect player.app.run.calls == App.new(1, :briefing).run.calls
   player.press("\r")
   expect player.app.phase is :driving

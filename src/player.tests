@@ -5,6 +5,7 @@ import extra/tui
 import ./app { App, Phase, Terrain }
 import ./consist
 import ./journey { Journey }
+import ./levers { Controls }
 import ./route { Station }
 import ./view
 
@@ -41,6 +42,8 @@ pub fn Player.frame(edit self) -> tui.Frame {
 }
 
 pub fn Player.screen(edit self) -> Text { @frame().text() }
+
+pub fn Player.controls(self) -> Controls { @app.levers.controls() }
 
 pub fn Player.press(edit self, keys: Str) {
   @session.send_keys(keys)
@@ -80,9 +83,7 @@ pub fn Player.expect_to_see(edit self, texts: [Str]) {
 
 // An App has no `==`, because of the history that its brake keeps for the proofs.
 pub fn Player.expect_app(self, expected: App) {
-  expect (@app.line, @app.phase, @app.controls)
-    == (expected.line, expected.phase, expected.controls)
-  expect @app.release_wait == expected.release_wait
+  expect (@app.line, @app.phase, @app.levers) == (expected.line, expected.phase, expected.levers)
   expect @app.terrain == expected.terrain and @app.run.track == expected.run.track
   expect @app.run.calls == expected.run.calls
   expect @app.run.train.fronts == expected.run.train.fronts

@@ -1,11 +1,11 @@
 // Stops and whole journeys, played from the start of a line.
-import ./app { App, Terrain }
+import ./app { Terrain }
 import ./door
 import ./driver
 import ./fixtures { column_of, halt }
+import ./levers { Controls, Levers }
 import ./player { Player, down, left, right, up }
 import ./record
-import ./train { Controls }
 import ./units
 
 // Following the advice
@@ -88,10 +88,11 @@ test "on the level, the screen says to drive on if a door won't spring back" {
 // Whole journeys
 
 // The one key that brings the levers nearer to where they're wanted.
-fn key_toward(wanted: Controls, game: App) -> Text? {
-  (now, stopped) = (game.controls, Controls { handle: :full })
-  if wanted == now { return none }
-  if wanted == stopped or (now == stopped and game.release_wait == 0) { return " " }
+fn key_toward(wanted: Controls, now: Levers) -> Text? {
+  stopped = Controls { handle: :full }
+  can_release = now.controls() == stopped and not now.release_wait.is_running()
+  if wanted == now.controls() { return none }
+  if wanted == stopped or can_release { return " " }
   if Int(wanted.throttle) < Int(now.throttle) { return left }
   if Int(wanted.handle) > Int(now.handle) { return down }
   if Int(wanted.handle) < Int(now.handle) { up } else { right }
@@ -103,8 +104,8 @@ test "a line can be driven flawlessly at the keyboard, with at most a key a tick
   for _ in 0..600 * units.ticks_per_second {
     if player.app.phase is :finished { break }
 
-    wanted = driver.choose_controls(player.app.run, player.app.controls)
-    if key_toward(wanted, player.app) is some(key) { player.press(key) }
+    wanted = driver.choose_controls(player.app.run, player.controls())
+    if key_toward(wanted, player.app.levers) is some(key) { player.press(key) }
     player.skip(1)
   }
 
@@ -114,7 +115,7 @@ test "a line can be driven flawlessly at the keyboard, with at most a key a tick
 test "all down a line, each door opens over a platform that has its station's name" {
   var player = Player.new(), doors_opened = Set<(Int, Int)>()
   while player.app.run.next_call() is some(index) {
-    player.app.controls = driver.choose_controls(player.app.run, player.app.controls)
+    player.app.levers = levers.set_at(driver.choose_controls(player.app.run, player.controls()))
     player.skip(1)
     call = player.app.run.calls[index]
     car = call.station.cars.first_where(car => call.door(car) == :open(1)) else continue

@@ -3,7 +3,7 @@
 import extra/term_ui as ui
 import ./app { App, Phase }
 import ./interruptions
-import ./train { Controls }
+import ./levers { Countdown, Levers }
 
 spec fn has_room(size: (Int, Int)) -> Bool { size.0 >= 80 and size.1 >= 20 }
 
@@ -19,7 +19,7 @@ spec fn halted(phase: Phase) -> Phase {
 pub spec fn about_room(before: App, after: App, size: (Int, Int)) -> Bool {
   has_room(size)
     or (identical(after.run, before.run)
-      and after.controls == before.controls
+      and after.levers == before.levers
       and after.line == before.line
       and after.terrain == before.terrain
       and after.phase == halted(before.phase))
@@ -67,51 +67,56 @@ pub spec fn about_time(before: App, after: App, size: (Int, Int)) -> Bool {
     and nobody_starts_again_while_driving
 }
 
+// What this run's ticks leave of a countdown.
+spec fn ticks_left_of(countdown: Countdown) -> Int {
+  max(countdown.ticks_left - App.tick.calls.size, 0)
+}
+
+spec fn are_shut_and_full(levers: Levers) -> Bool {
+  levers.throttle is :shut and levers.handle is :full
+}
+
 pub spec fn about_the_emergency_brake(before: App, after: App, size: (Int, Int)) -> Bool {
-  lock_left = max(before.controls.lock_ticks - App.tick.calls.size, 0)
+  lock_left = ticks_left_of(before.levers.emergency)
 
   // Whatever is pressed, the lock holds the levers, and runs down by just the journey's ticks.
   holds_the_levers = if App.new never called and lock_left > 0 {
-    after.controls.throttle is :shut
-      and after.controls.handle is :full
-      and after.controls.lock_ticks == lock_left
+    are_shut_and_full(after.levers) and after.levers.emergency.ticks_left == lock_left
   }
 
-  // B starts a lock of 5 seconds. Without it, the driver is never locked out for any longer.
+  // If the levers are free, B starts a lock of 5 seconds. Nothing else locks them for any longer.
   is_b_pressed = ui.is_pressed(:char('b')) returned true or ui.is_pressed(:char('B')) returned true
-  only_b_locks = if is_b_pressed {
-    after.controls == Controls { throttle: :shut, handle: :full, lock_ticks: 5 * 20 }
+  only_b_locks = if is_b_pressed and lock_left == 0 {
+    are_shut_and_full(after.levers) and after.levers.emergency.ticks_left == 5 * 20
   } else {
-    after.controls.lock_ticks <= lock_left
+    after.levers.emergency.ticks_left <= lock_left
   }
 
-  // B and Space count whenever the levers are free.
-  is_driving = has_room(size) and before.phase is :driving | :ending(_)
-  keys_are_read = if is_driving and before.controls.lock_ticks == 0 {
+  b_and_space_are_read = if has_room(size) and before.phase is :driving | :ending(_) {
     ui.is_pressed(:char('b')) called and ui.is_pressed(:char(' ')) called
   }
 
-  holds_the_levers and only_b_locks and keys_are_read
+  holds_the_levers and only_b_locks and b_and_space_are_read
 }
 
 pub spec fn about_space(before: App, after: App) -> Bool {
-  wait_left = max(before.release_wait - App.tick.calls.size, 0)
-  is_refused_by_the_lock = if before.controls.lock_ticks > App.tick.calls.size {
-    ui.is_pressed(:char(' ')) never called
-  }
+  wait_left = ticks_left_of(before.levers.release_wait)
 
-  // Each Space starts a wait of three quarters of a second, which only the journey's ticks run
-  // down.
-  starts_a_wait = if ui.is_pressed(:char(' ')) returned true {
-    after.release_wait == 15
+  // A Space that the lock refuses doesn't count.
+  counts = ui.is_pressed(:char(' ')) returned true and ticks_left_of(before.levers.emergency) == 0
+
+  // Each that counts starts a wait of three quarters of a second, which only the journey's ticks
+  // run down.
+  starts_a_wait = if counts {
+    after.levers.release_wait.ticks_left == 15
   } else {
-    App.new called or after.release_wait == wait_left
+    App.new called or after.levers.release_wait.ticks_left == wait_left
   }
 
   // Until that's over, another Space leaves the brake full on.
   keeps_the_brake_on = if ui.is_pressed(:char(' ')) returned true and wait_left > 0 {
-    after.controls.throttle is :shut and after.controls.handle is :full
+    are_shut_and_full(after.levers)
   }
 
-  is_refused_by_the_lock and starts_a_wait and keeps_the_brake_on
+  starts_a_wait and keeps_the_brake_on
 }

@@ -1,9 +1,9 @@
 import ./door { Platform }
 import ./fixtures { halt }
 import ./journey { Journey }
+import ./levers { Controls }
 import ./route { Station }
 import ./track
-import ./train { Controls }
 
 test "the record has a row for each station, and adds them up" {
   var run = Journey.new([

@@ -6,8 +6,9 @@ import ./consist { Car, Vehicle, car_count, engine, vehicle_length }
 import ./door { Door }
 import ./journey { Call, Journey }
 import ./landscape
+import ./levers { Throttle }
 import ./track { Slope, Track }
-import ./train { Throttle, Train }
+import ./train { Train }
 import ./units
 
 const vehicle_columns = vehicle_length / camera.column

@@ -1,7 +1,7 @@
 // These tests read the picture as a player does, and don't ask the camera where anything is.
 import ./fixtures { halt }
+import ./levers { Controls }
 import ./route
-import ./train { Controls }
 
 type Picture { rows: List<List<Char>> }
 

@@ -1,6 +1,7 @@
 import ./fixtures { column_of, endless, halt }
+import ./levers { Controls }
 import ./route { Station }
-import ./train { Controls, Train }
+import ./train { Train }
 
 fn ruler(alignment: Alignment) -> Text {
   var frame = Frame.new((80, 1))

@@ -2,47 +2,9 @@
 // through the buffers and the couplings.
 import ./brake { Brake, Handle }
 import ./consist { Car, Vehicle, bunched_pitch, car_count, engine, slack, vehicle_count, weight }
+import ./levers { Controls, Throttle }
 import ./track { Slope, Track }
 import ./units
-
-// The engine gains `pull` in speed at each tick, until it reaches `top_speed`.
-pub table Throttle | label: Str | pull: Int | top_speed: Int | wider: Throttle
-    | narrower: Throttle {
-  shut  | "Shut"  | 0   | 0    | :crawl | :shut
-  crawl | "Crawl" | 120 | 1400 | :half  | :shut
-  half  | "Half"  | 170 | 4500 | :full  | :crawl
-  full  | "Full"  | 240 | 9000 | :full  | :half
-}
-
-// Each notch pulls harder and goes faster than the one before, and the lever skips none of them.
-claim every throttle: Throttle {
-  next = throttle.wider
-  throttle is :full
-    or (next.pull > throttle.pull
-      and next.top_speed > throttle.top_speed
-      and next.narrower == throttle)
-}
-
-const emergency_ticks = 5 * units.ticks_per_second
-
-type LockTicks = Int where 0 <= it <= emergency_ticks
-
-pub data Controls {
-  throttle: Throttle = :shut,
-  handle: Handle = :off,
-  // How much longer the emergency brake is locked on.
-  lock_ticks: LockTicks = 0,
-} where lock_ticks == 0 or (throttle is :shut and handle is :full)
-
-pub fn Controls.emergency() -> Controls {
-  Controls { throttle: :shut, handle: :full, lock_ticks: emergency_ticks }
-}
-
-pub fn Controls.is_locked(self) -> Bool { @lock_ticks > 0 }
-
-pub fn Controls.tick(edit self) {
-  if @is_locked() { @lock_ticks -= 1 }
-}
 
 const rolling_drag = 5
 
@@ -183,7 +145,7 @@ pub fn Train.tick(edit self, controls: Controls, track: Track = Track {}) {
   }
 
   claim @fronts[engine] >= (old @fronts)[engine]
-  claim @brake.follows(old @brake, controls.handle, controls.is_locked())
+  claim @brake.follows(old @brake, controls.handle, controls.is_emergency)
   claim @follows_if_free(old self, controls.throttle, track)
 
   // No slope moves a standing train that has the lightest notch on. Only its own springs could.
@@ -191,7 +153,7 @@ pub fn Train.tick(edit self, controls: Controls, track: Track = Track {}) {
     every vehicle: Vehicle { @is_still(vehicle) }
   }
 
-  @brake.tick(controls.handle, is_emergency: controls.is_locked())
+  @brake.tick(controls.handle, controls.is_emergency)
 
   var speeds = @speeds, friction_left = @friction()
   pull(edit speeds[engine], controls.throttle)

@@ -46,12 +46,12 @@ fn show_game(edit game: App) {
 
 fn draw_journey(game: App) {
   ui.canvas(height: :fixed(1), (edit frame) => signs.draw_heading(edit frame, game.run))
-  ui.canvas((edit frame) => scene.draw(edit frame, game.run, game.controls.throttle))
+  ui.canvas((edit frame) => scene.draw(edit frame, game.run, game.levers.throttle))
   ui.canvas(height: :fixed(signs.approach_rows), (edit frame) => {
     signs.draw_approach(edit frame, game.run)
   })
 
-  ui.canvas(height: :fixed(cab.rows), (edit frame) => cab.draw(edit frame, game.run, game.controls))
+  ui.canvas(height: :fixed(cab.rows), (edit frame) => cab.draw(edit frame, game.run, game.levers))
   ui.label(
     " ←→ throttle   ↓↑ brake   Space stop/release   B emergency   P pause or quit",
     style: keys.style,
@@ -60,7 +60,7 @@ fn draw_journey(game: App) {
 
 fn drive(edit game: App) {
   if ui.every("tick", tick) { game.tick() }
-  keys.work_levers(edit game)
+  keys.work_levers(edit game.levers)
 
   // Q is next to W and A, so it only pauses here, and a slip doesn't throw the journey away.
   if is_letter_pressed('p') or is_letter_pressed('q') or ui.is_pressed(:escape) { game.pause() }

@@ -4,8 +4,8 @@ import extra/tui
 import ./app { Terrain }
 import ./door
 import ./fixtures { column_of, halt }
+import ./levers { Controls }
 import ./player { Player }
-import ./train { Controls }
 
 test "a second of real time is 20 ticks" {
   var player = Player.new()
