@@ -22,7 +22,7 @@ pub table Terrain | title: Str  | other: Terrain {
 pub data App {
   // The number that the line was generated from.
   line: u32,
-  terrain: Terrain = :level,
+  terrain: Terrain,
   run: Journey,
   levers: Levers = Levers.new(),
   phase: Phase,
@@ -30,7 +30,7 @@ pub data App {
   ignores_escape: Bool = false,
 }
 
-pub fn App.new(line: u32, phase: Phase, terrain: Terrain = :level) -> App {
+pub fn App.new(line: u32, terrain: Terrain, phase: Phase) -> App {
   claim result.levers.controls() == Controls { throttle: :shut, handle: :off, is_emergency: false }
 
   stations = match terrain {

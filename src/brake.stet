@@ -57,7 +57,7 @@ pub spec fn Brake.follows(self, before: Brake, handle: Handle, is_emergency: Boo
     and now == if is_emergency { Handle.full.pressure } else { crept }
 }
 
-pub fn Brake.tick(edit self, handle: Handle, is_emergency: Bool = false) {
+pub fn Brake.tick(edit self, handle: Handle, is_emergency: Bool) {
   claim @follows(old self, handle, is_emergency)
 
   for age in reverse 1..pipe_size { @pipe[age] = @pipe[age - 1] }

@@ -4,7 +4,7 @@ import ./consist { vehicle_count }
 fn pressures(handles: [Handle]) -> List<List<Pressure>> {
   var brake = Brake.new(), seen = List<List<Pressure>>()
   for handle in handles {
-    brake.tick(handle)
+    brake.tick(handle, is_emergency: false)
     seen.push(List.filled_by(vehicle_count, vehicle => brake.pressure(vehicle)))
   }
 
@@ -46,7 +46,7 @@ test "the brake takes as long to come off, and the last car is the last to be fr
 test "in an emergency, each vehicle's brake jumps to full when its turn comes, and no sooner" {
   handle = each(Handle.all)
   var brake = Brake.new()
-  for _ in 0..60 { brake.tick(handle) }
+  for _ in 0..60 { brake.tick(handle, is_emergency: false) }
   for tick in 0..60 {
     brake.tick(:full, is_emergency: true)
     for vehicle in 0..vehicle_count {

@@ -1,3 +1,4 @@
+import ./fixtures { level_track }
 import ./levers { Controls }
 
 // A new train stands with car 1's doorway from 9 to 8.5 steps behind the engine's nose.
@@ -23,11 +24,11 @@ test "a passenger steps off once the door has been open for long enough" {
 
 test "a door stays open while only other vehicles move, and slams when its own car does" {
   var train = Train.new(), door = Door.waiting
-  train.tick(Controls { throttle: :full })
+  train.tick(Controls { throttle: :full }, level_track)
   while train.is_still(1) {
     door = door.next(train, 1, at_first_door)
     expect door is :open(_) and not train.is_still(engine)
-    train.tick(Controls { throttle: :full })
+    train.tick(Controls { throttle: :full }, level_track)
   }
 
   expect alignment(train, 1, at_first_door) is :beside
@@ -45,7 +46,7 @@ test "a door that nobody wants stays shut" {
 
 test "a passenger whose door slams has to start again" {
   var moving = Train.new()
-  while moving.is_still(1) { moving.tick(Controls { throttle: :full }) }
+  while moving.is_still(1) { moving.tick(Controls { throttle: :full }, level_track) }
   slammed = Door.open(each(1, 23, 24)).next(moving, 1, at_first_door)
   expect slammed is :waiting and slammed.next(Train.new(), 1, at_first_door) == :open(1)
 }

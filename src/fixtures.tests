@@ -10,6 +10,8 @@ pub fn halt(steps_along: Int, cars: List<Car>, slope: Slope? = none) -> Station 
   Station { name: "Halt", platform: Platform { steps_along }, cars, seconds_allowed: 10, slope }
 }
 
+pub const level_track = Track { sections: [] }
+
 // One slope as far as this many steps along, and another from there on.
 pub fn changing_at(steps: Int, before: Slope, beyond: Slope) -> Track {
   far = 1_000_000_000

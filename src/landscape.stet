@@ -25,7 +25,7 @@ const clouds = Layer {
   style: Style { dim: true },
 }
 
-const hills = Layer {
+const skyline = Layer {
   art: [
     `                 _.--""--._                                           ♣♣         `,
     `       ♣   _.--""          ""-._        ♣ ♣        _.--""""--.____.--""""-._     `,
@@ -54,7 +54,7 @@ const grass = Layer {
 }
 
 pub fn draw(edit frame: Frame, rail_row: Int, view: Camera) {
-  for layer in [clouds, hills, telegraph_poles, grass] {
+  for layer in [clouds, skyline, telegraph_poles, grass] {
     first = view.column_of(0).floor_div(layer.depth).floor_mod(layer.period) - layer.period
     top = rail_row - layer.base - layer.art.size + 1
     for left in first..frame.columns by layer.period {

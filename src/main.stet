@@ -49,7 +49,7 @@ fn run_on_screen(edit app: App) -> ui.Ending {
 fn main() -> u8 {
   options = cli.read<Options>("smallest-station") catch e { return cli.report(e) }
   line = options.line else u32(Random.below(100_000))
-  var app = App.new(line, :briefing, if options.hills { :hills } else { :level })
+  var app = App.new(line, if options.hills { :hills } else { :level }, :briefing)
   ending = run_on_screen(edit app) catch e {
     return io.report(1, "smallest-station: can't use the terminal: {e}")
   }

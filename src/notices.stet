@@ -10,7 +10,7 @@ pub fn show_briefing(edit game: App) {
     ui.text(briefing.text(game.terrain))
     show_keys("Enter drive   H {game.terrain.other}   Q quit")
     if ui.is_pressed(:enter) { game.phase = :driving }
-    if is_letter_pressed('h') { game = App.new(game.line, :briefing, game.terrain.other) }
+    if is_letter_pressed('h') { game = App.new(game.line, game.terrain.other, :briefing) }
   })
 }
 
@@ -22,7 +22,7 @@ pub fn show_pause(edit game: App) {
       game.phase = :driving
     }
 
-    if is_letter_pressed('r') { game = App.new(game.line, :driving, game.terrain) }
+    if is_letter_pressed('r') { game = App.new(game.line, game.terrain, :driving) }
   })
 }
 
@@ -30,9 +30,9 @@ pub fn show_record(edit game: App) {
   notice("Journey record for {game.terrain.title} {game.line}", () => {
     for line in record.lines(game.run.calls) { ui.label(line) }
     show_keys("Enter next line   R this line again   H {game.terrain.other}   Q quit")
-    if ui.is_pressed(:enter) { game = App.new(game.line +% 1, :driving, game.terrain) }
-    if is_letter_pressed('r') { game = App.new(game.line, :driving, game.terrain) }
-    if is_letter_pressed('h') { game = App.new(game.line, :driving, game.terrain.other) }
+    if ui.is_pressed(:enter) { game = App.new(game.line +% 1, game.terrain, :driving) }
+    if is_letter_pressed('r') { game = App.new(game.line, game.terrain, :driving) }
+    if is_letter_pressed('h') { game = App.new(game.line, game.terrain.other, :driving) }
   })
 }
 

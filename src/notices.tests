@@ -84,7 +84,7 @@ test "nothing happens until the briefing has been read" {
   player.press("ddd")
   player.wait(100)
   expect player.screen().contains("spill the tea.") and player.controls() == Controls {}
-  expect player.app.run.calls == App.new(1, :briefing).run.calls
+  expect player.app.run.calls == App.new(1, :level, :briefing).run.calls
   player.press("\r")
   expect player.app.phase is :driving
 }
@@ -145,7 +145,7 @@ test "the record comes up after the last station, and offers this line or the ne
 test "the line after the last number is line 0" {
   var player = Player.new(4_294_967_295, phase: :finished)
   player.press("\r")
-  player.expect_app(App.new(0, :driving))
+  player.expect_app(App.new(0, :level, :driving))
 }
 
 test "the whole record is on the screen" {

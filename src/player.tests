@@ -27,7 +27,7 @@ pub fn Player.new(
   size: (Int, Int) = (80, 24),
   only_station: Station? = none,
 ) -> Player {
-  var game = App.new(line, phase, terrain)
+  var game = App.new(line, terrain, phase)
   if only_station is some(station) { game.run = Journey.new([station]) }
 
   var player = Player { app: game, session: ui.Session.new(size), size }

@@ -17,7 +17,7 @@ pub data Section { start: Int, end: Int, slope: Slope }
 fn Section.covers(self, position: Int) -> Bool { @start * step <= position < @end * step }
 
 // The track is level outside its sections, and a level line has none.
-pub data Track { sections: List<Section> = [] }
+pub data Track { sections: List<Section> }
 
 pub fn Track.has_hills(self) -> Bool { not @sections.is_empty() }
 

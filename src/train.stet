@@ -133,7 +133,7 @@ pub proof fn no_slope_beats_the_brake(train: Train, track: Track, vehicle: Vehic
   claim next == 0 or 0 < next < speed or speed < next < 0
 }
 
-pub fn Train.tick(edit self, controls: Controls, track: Track = Track {}) {
+pub fn Train.tick(edit self, controls: Controls, track: Track) {
   // A vehicle counts as still exactly when it hasn't moved.
   claim every vehicle: Vehicle {
     @is_still(vehicle) == (@fronts[vehicle] == (old @fronts)[vehicle])

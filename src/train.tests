@@ -1,8 +1,8 @@
-import ./fixtures { changing_at, endless }
+import ./fixtures { changing_at, endless, level_track }
 import ./route
 import ./units
 
-fn Train.run(edit self, controls: Controls, ticks: Int, track: Track = Track {}) {
+fn Train.run(edit self, controls: Controls, ticks: Int, track: Track = level_track) {
   for _ in 0..ticks { @tick(controls, track) }
 }
 
@@ -22,7 +22,7 @@ test "the engine takes up the slack, and the cars start one by one" {
   var train = Train.new(), started = List<Int>()
   for _ in 0..100 {
     before = started.size
-    train.tick(Controls { throttle: :crawl })
+    train.tick(Controls { throttle: :crawl }, level_track)
     for vehicle in 0..vehicle_count {
       if not train.is_still(vehicle) { _ = started.push_unique(vehicle) }
     }
@@ -42,7 +42,7 @@ test "each notch pulls the whole train, stretched out, up to its own speed" {
 
 test "the cars bunch up under the brake, and rebound after the engine halts" {
   var train = cruising(:full)
-  while not train.is_still(engine) { train.tick(Controls { handle: :full }) }
+  while not train.is_still(engine) { train.tick(Controls { handle: :full }, level_track) }
   halted = train
   for car in 1..=car_count { expect halted.stretch(car) < buffer_travel }
 
@@ -67,8 +67,8 @@ test "each notch stops the train sooner, and Light takes the briefing's 35 steps
 test "a car isn't slowed by its brake until the pressure reaches it" {
   var braked = cruising(:full), coasting = cruising(:full)
   for tick in 0..=2 * brake.ticks_apart {
-    braked.tick(Controls { handle: :full })
-    coasting.tick(Controls {})
+    braked.tick(Controls { handle: :full }, level_track)
+    coasting.tick(Controls {}, level_track)
     for vehicle in 0..vehicle_count {
       expect (braked.speeds[vehicle] < coasting.speeds[vehicle]) == (tick >= vehicle * 6)
     }
@@ -83,7 +83,7 @@ fn speeds_lost(handles: [Handle]) -> List<List<Int>> {
   for car in 1..=car_count { fronts[car] -= car * slack / 4 }
   for handle in handles {
     train = Train { fronts, speeds: [speed; vehicle_count], brake: train.brake }
-    train.tick(Controls { handle })
+    train.tick(Controls { handle }, level_track)
     lost.push(train.speeds.map(after => speed - after))
   }
 
@@ -123,7 +123,7 @@ test "however it was driven, the train never runs away, and any brake brings it 
   var train = Train.new()
   for (controls, ticks) in moves {
     for _ in 0..ticks {
-      train.tick(controls)
+      train.tick(controls, level_track)
       expect train.speeds.all(speed => speed.abs() < 2 * Throttle.full.top_speed)
     }
   }
@@ -172,7 +172,7 @@ test "bunched or stretched, a moving train gains just its pull and loses just it
     if train.speeds.any(speed => speed < 1000) { break }
 
     before = train
-    train.tick(controls)
+    train.tick(controls, level_track)
     gain = (controls.throttle.top_speed - before.speeds[engine]).clamp(0, controls.throttle.pull)
     change = weight(engine) * gain - train.resistance()
 
@@ -317,8 +317,8 @@ test "the emergency brake grips no harder than Full, once that has built up" {
   var emergency = copy full
   expect not full.is_still(engine)
   for _ in 0..100 {
-    full.tick(Controls { handle: :full })
-    emergency.tick(Controls.emergency())
+    full.tick(Controls { handle: :full }, level_track)
+    emergency.tick(Controls.emergency(), level_track)
     expect emergency.fronts == full.fronts
   }
 }
