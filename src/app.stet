@@ -1,7 +1,7 @@
 // The state of a session of play. There are no ports here, so the caller says when a tick is due.
 import ./journey { Journey }
 import ./levers { Controls, Levers }
-import ./route
+import ./route { Terrain }
 import ./units { ticks_per_second }
 
 // The last passenger's exit stays on the screen for this long before the record covers it.
@@ -14,15 +14,8 @@ pub type Phase =
   | ending(Int)  // with this many ticks left
   | finished
 
-pub table Terrain | title: Str  | other: Terrain {
-  level           | "line"      | :hills
-  hills           | "hill line" | :level
-}
-
 pub data App {
-  // The number that the line was generated from.
-  line: u32,
-  terrain: Terrain,
+  line_number: u32,
   run: Journey,
   levers: Levers = Levers.new(),
   phase: Phase,
@@ -30,15 +23,11 @@ pub data App {
   ignores_escape: Bool = false,
 }
 
-pub fn App.new(line: u32, terrain: Terrain, phase: Phase) -> App {
+pub fn App.new(line_number: u32, terrain: Terrain, phase: Phase) -> App {
   claim result.levers.controls() == Controls { throttle: :shut, handle: :off, is_emergency: false }
+  claim result.run.terrain == terrain
 
-  stations = match terrain {
-    :level => route.generate(line)
-    :hills => route.generate_hills(line)
-  }
-
-  App { line, terrain, run: Journey.new(stations), phase }
+  App { line_number, run: Journey.new(route.generate(line_number, terrain)), phase }
 }
 
 // A journey that has ended has nothing to carry on with, so its record comes up instead.

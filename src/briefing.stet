@@ -1,5 +1,5 @@
 // What a player is told before a journey, and again whenever they pause.
-import ./app { Terrain }
+import ./route { Terrain }
 
 const aim_and_keys = """
   Stop each waiting passenger's door at the platform, just

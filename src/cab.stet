@@ -60,7 +60,7 @@ fn gauge_column(vehicle: Vehicle) -> Int {
 fn draw_label(edit frame: Frame, column: Int, run: Journey, vehicle: Vehicle) {
   name = if vehicle == engine { "Engine" } else { "Car {vehicle}" }
   frame.put(column, 0, name, muted)
-  if run.track.has_hills() {
+  if run.terrain is :hills {
     frame.put(column + name.size + 1, 0, run.train.slope_under(vehicle, run.track).mark, Style {})
   }
 }

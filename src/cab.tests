@@ -1,4 +1,4 @@
-import ./fixtures { halt }
+import ./fixtures { halt, hill_journey, level_journey }
 import ./levers { Controls }
 import ./route
 
@@ -16,7 +16,7 @@ fn under(name: Str, lines: [Text], row: Int) -> List<Char> {
 
 test "the gauges under a vehicle's name show its own brake and its own cup" {
   levels = "_▁▂▃▄▅▆▇█".char_list()
-  var run = Journey.new([halt(1000, [1])]), have_cups_differed = false
+  var run = level_journey([halt(1000, [1])]), have_cups_differed = false
   for tick in 0..600 {
     // Snatching and hard braking by turns empty the cups at different rates.
     run.tick(
@@ -41,14 +41,14 @@ test "the gauges under a vehicle's name show its own brake and its own cup" {
 test "each lever marks just the notch that it's at" {
   (throttle, handle) = (each(Throttle.all), each(Handle.all))
   shown = levers.set_at(Controls { throttle, handle })
-  lines = panel(Journey.new([]), shown).map(line => line.lower_ascii())
+  lines = panel(level_journey([]), shown).map(line => line.lower_ascii())
   expect lines[4].starts_with(" throttle") and lines[4].contains("[{throttle.name}]")
   expect lines[5].starts_with(" brake") and lines[5].contains("[{handle.name}]")
   expect lines.sum(line => line.count("[")) == 2
 }
 
 test "the speed is the engine's, even before the cars have started" {
-  var run = Journey.new([])
+  var run = level_journey([])
   run.tick(Controls { throttle: :full })
   expect run.train.is_still(1) and panel(run)[4].contains(" 0.3 steps a second")
 }
@@ -57,7 +57,7 @@ fn labels(run: Journey) -> Text { panel(run)[0].words().list().join(" ") }
 
 test "each vehicle's mark changes just as its own middle reaches the change" {
   // The climb gives way to the steep fall 100 steps along.
-  var run = Journey.new([halt(70, [1], :climb), halt(200, [1], :steep_fall)])
+  var run = hill_journey([halt(70, [1], :climb), halt(200, [1], :steep_fall)])
   expected = [
     "Car 4 ↗ Car 3 ↗ Car 2 ↗ Car 1 ↗ Engine ↗",
     "Car 4 ↗ Car 3 ↗ Car 2 ↗ Car 1 ↗ Engine ↘↘",
@@ -80,12 +80,12 @@ test "each vehicle's mark changes just as its own middle reaches the change" {
 }
 
 test "a level line's labels have no marks" {
-  expect labels(Journey.new(route.generate(7))) == "Car 4 Car 3 Car 2 Car 1 Engine"
+  expect labels(Journey.new(route.generate(7, :level))) == "Car 4 Car 3 Car 2 Car 1 Engine"
 }
 
 test "the lock counts down in red beside the brake's lever, and changes nothing else" {
   (ticks_left, seconds) = each((100, 5), (81, 5), (80, 4), (41, 3), (21, 2), (20, 1), (1, 1))
-  (run, countdown) = (Journey.new([]), "Emergency {seconds} s")
+  (run, countdown) = (level_journey([]), "Emergency {seconds} s")
   var emergency = levers.set_at(Controls.emergency())
   for _ in ticks_left..100 { emergency.tick() }
   locked = panel(run, emergency)

@@ -3,7 +3,7 @@ import ./consist { Car, car_count, engine }
 import ./door { Platform }
 import ./journey { Journey }
 import ./levers { Controls }
-import ./route { Station }
+import ./route { Line }
 import ./units { step, ticks_per_second }
 
 const stop = Controls { handle: :full }
@@ -13,7 +13,7 @@ pub fn choose_controls(journey: Journey, current: Controls) -> Controls {
   call = journey.calls[journey.next_call() else return stop]
   car = call.next_car() else panic("the next call has a passenger")
   (platform, slope) = (call.station.platform, call.station.slope)
-  gain = slope?.gain else 0
+  gain = slope.gain
   speeds = journey.train.speeds
   is_settling = current == stop and speeds.any(speed => speed != 0)
   match door.alignment(journey.train, car, platform) {
@@ -26,7 +26,7 @@ pub fn choose_controls(journey: Journey, current: Controls) -> Controls {
       if speed > 1700 and distance < braking_distance { return slow_down(journey) }
 
       // On hills, more than Crawl can snatch the slack when starting, or soon after braking.
-      if slope is not none and distance > 18 * step and current.throttle is :shut | :crawl {
+      if journey.terrain is :hills and distance > 18 * step and current.throttle is :shut | :crawl {
         if speeds[car_count] < 700 or distance < braking_distance + 10 * step { return crawl }
       }
 
@@ -36,7 +36,7 @@ pub fn choose_controls(journey: Journey, current: Controls) -> Controls {
 
       // The further back a car is, the further it runs on as the train closes up.
       run_on = car * step / 2 * speeds[car] / 1400
-      is_time_to_stop = if slope is none {
+      is_time_to_stop = if journey.terrain is :level {
         distance < run_on
       } else {
         distance < (car + 1) * step and would_reach(journey, car, platform)
@@ -69,8 +69,8 @@ fn would_reach(journey: Journey, car: Car, platform: Platform) -> Bool {
   door.alignment(imagined, car, platform) is not :short(_)
 }
 
-pub fn driven_well(stations: [Station]) -> Journey {
-  var journey = Journey.new(stations), controls = Controls {}
+pub fn driven_well(line: Line) -> Journey {
+  var journey = Journey.new(line), controls = Controls {}
   for _ in 0..600 * ticks_per_second {
     if journey.next_call() is none { break }
     controls = choose_controls(journey, controls)
@@ -80,8 +80,8 @@ pub fn driven_well(stations: [Station]) -> Journey {
   journey
 }
 
-pub fn drives_flawlessly(stations: [Station]) -> Bool {
-  driven_well(stations).calls.all(call => {
+pub fn drives_flawlessly(line: Line) -> Bool {
+  driven_well(line).calls.all(call => {
     call.alighted() == call.station.cars.size and call.spilled == 0 and call.seconds_late() == 0
   })
 }

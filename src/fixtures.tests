@@ -1,13 +1,22 @@
 // Short lines and small helpers that the tests share.
 import ./consist { Car }
 import ./door { Platform }
-import ./route { Station }
+import ./journey { Journey }
+import ./route { Line, Station }
 import ./track { Section, Slope, Track }
 
 // A new train stands with car 1's door at a platform that's -9 steps along, and each other car's is
 // 6 steps behind the one before.
-pub fn halt(steps_along: Int, cars: List<Car>, slope: Slope? = none) -> Station {
+pub fn halt(steps_along: Int, cars: List<Car>, slope: Slope = :level) -> Station {
   Station { name: "Halt", platform: Platform { steps_along }, cars, seconds_allowed: 10, slope }
+}
+
+pub fn level_journey(stations: [Station]) -> Journey {
+  Journey.new(Line { terrain: :level, stations })
+}
+
+pub fn hill_journey(stations: [Station]) -> Journey {
+  Journey.new(Line { terrain: :hills, stations })
 }
 
 pub const level_track = Track { sections: [] }

@@ -2,7 +2,7 @@
 import ./consist { Car, car_count, vehicle_count }
 import ./door { Door, is_safe_to_open }
 import ./levers { Controls }
-import ./route { Station }
+import ./route { Line, Station, Terrain }
 import ./tea { Cup }
 import ./track { Track }
 import ./train { Train }
@@ -93,6 +93,7 @@ fn Call.work_doors(edit self, train: Train) {
 type Cups = [Cup; car_count]
 
 pub type Journey {
+  pub readonly terrain: Terrain,
   pub readonly track: Track,
   pub readonly train: Train,
   pub readonly calls: List<Call>,
@@ -101,23 +102,24 @@ pub type Journey {
   // A door is open only while its own car is still and its doorway overlaps the platform.
   claim every call in @calls { call.is_safe(@train) }
 
-pub fn Journey.new(stations: [Station]) -> Journey {
+pub fn Journey.new(line: Line) -> Journey {
   // Everyone is aboard, the cups are full and the record is clean.
-  claim result.calls.size == stations.size
+  claim result.calls.size == line.stations.size
   claim every index, call in result.calls {
-    call.station == stations[index]
+    call.station == line.stations[index]
       and call.ticks == 0
       and call.spilled == 0
       and every car: Car { call.door(car) is :waiting | :unwanted }
   }
 
   claim every car: Car { result.cup(car).spoons == tea.cupful }
-  claim result.track == route.lay_track(stations)
+  claim result.terrain == line.terrain and result.track == route.lay_track(line)
 
   Journey {
-    track: route.lay_track(stations),
+    terrain: line.terrain,
+    track: route.lay_track(line),
     train: Train.new(),
-    calls: stations.map(station => Call.new(station)),
+    calls: line.stations.map(station => Call.new(station)),
     cups: [Cup.new(); car_count],
   }
 }
@@ -145,7 +147,7 @@ pub fn Journey.tick(edit self, controls: Controls) {
   claim @train.brake.follows(old @train.brake, controls.handle, controls.is_emergency)
 
   // The train runs on the journey's own track, which is the one that's drawn.
-  claim @track == old @track
+  claim @track == old @track and @terrain == old @terrain
   claim @train.follows_if_free(old @train, controls.throttle, @track)
 
   // Every door changes only as it may, for the train as it now stands.

@@ -1,6 +1,6 @@
 import ./brake
 import ./driver { driven_well }
-import ./fixtures { halt }
+import ./fixtures { halt, hill_journey, level_journey }
 import ./legs
 import ./track { Slope }
 
@@ -9,21 +9,21 @@ fn Journey.run(edit self, controls: Controls, ticks: Int) {
 }
 
 test "each passenger at a platform needs a stop of their own" {
-  var journey = Journey.new([halt(-9, [1, 3])])
+  var journey = level_journey([halt(-9, [1, 3])])
   journey.run(Controls {}, 100)
   expect journey.calls[0].doors == [:alighted, :unwanted, :waiting, :unwanted]
   expect journey.next_call() == 0 and journey.calls[0].next_car() == 3
 }
 
 test "a train that never stops misses every door, and its journey ends" {
-  var journey = Journey.new(route.generate(1))
+  var journey = Journey.new(route.generate(1, :level))
   journey.run(Controls { throttle: :full }, 2400)
   expect journey.next_call() is none
   expect journey.calls.map(call => call.missed_doors()) == [1, 1, 2, 2, 3]
 }
 
 test "lateness is counted against the next station only, and stops when it's done" {
-  var journey = Journey.new([halt(-9, [1]), halt(100, [1]), halt(200, [1])])
+  var journey = level_journey([halt(-9, [1]), halt(100, [1]), halt(200, [1])])
   journey.run(Controls {}, 25 + 11 * ticks_per_second - 1)
   expect journey.calls.map(call => call.seconds_in_hand()) == [9, 0, 10]
   expect journey.calls.all(call => call.seconds_late() == 0)
@@ -33,7 +33,7 @@ test "lateness is counted against the next station only, and stops when it's don
 
 test "a careful driver sets everyone down on time, and spills nothing" (seed: u32) {
   set_time_limit(120s)
-  journey = driven_well(route.generate(seed))
+  journey = driven_well(route.generate(seed, :level))
   expect journey.next_call() is none
   for call in journey.calls { expect call.missed_doors() == 0 and call.seconds_late() == 0 }
   expect journey.calls.all(call => call.spilled == 0)
@@ -42,7 +42,7 @@ test "a careful driver sets everyone down on time, and spills nothing" (seed: u3
 test "every leg that a line can have is driven flawlessly, with under 10 seconds in hand" {
   set_time_limit(120s)
   for line in legs.lines_with_every_leg() {
-    for call in driven_well(route.generate(line)).calls {
+    for call in driven_well(route.generate(line, :level)).calls {
       expect call.alighted() == call.station.cars.size and call.spilled == 0
       expect 0 <= call.seconds_in_hand() < 10
     }
@@ -51,17 +51,17 @@ test "every leg that a line can have is driven flawlessly, with under 10 seconds
 
 test "a careful driver makes no mistake on a hill line" (seed: u32) {
   set_time_limit(120s)
-  expect driver.drives_flawlessly(route.generate_hills(seed))
+  expect driver.drives_flawlessly(route.generate(seed, :hills))
 }
 
 test "tea can be saved even when braking begins where a steep fall meets a climb" {
-  expect driver.drives_flawlessly(route.generate_hills(4_294_960_067))
+  expect driver.drives_flawlessly(route.generate(4_294_960_067, :hills))
 }
 
 test "every leg is driven flawlessly on a hill line that has it" {
   set_time_limit(120s)
   for line in legs.share_of_lines(each(0..4), 4) {
-    expect driver.drives_flawlessly(route.generate_hills(line))
+    expect driver.drives_flawlessly(route.generate(line, :hills))
   }
 }
 
@@ -69,7 +69,7 @@ test "every leg is driven flawlessly on a hill line that has it" {
 test "the shortest legs are driven flawlessly on every slope, coming from every other" {
   set_time_limit(120s)
   for line in legs.share_of_lines(each(0..4), 4) {
-    if not legs.of(route.generate(line)).any(leg => leg.run == 70) { continue }
+    if not legs.of(route.generate(line, :level).stations).any(leg => leg.run == 70) { continue }
 
     expect legs.is_flawless_on_any_slopes(line)
   }
@@ -78,7 +78,7 @@ test "the shortest legs are driven flawlessly on every slope, coming from every 
 test "Space from a crawl, as early as the README advises, lets the passenger off" {
   (car, early) = each((1, units.step / 2), (4, 2 * units.step))
   station = halt(20, [car])
-  var journey = Journey.new([station])
+  var journey = level_journey([station])
   while door.alignment(journey.train, car, station.platform) is :short(gap) and gap > early {
     journey.tick(Controls { throttle: :crawl })
   }
@@ -89,7 +89,7 @@ test "Space from a crawl, as early as the README advises, lets the passenger off
 
 test "Light stops a crawl and lets the passenger off, even if the throttle is left open" {
   station = halt(20, [1])
-  var journey = Journey.new([station])
+  var journey = level_journey([station])
   while door.alignment(journey.train, 1, station.platform) is :short(gap) and gap > 4 * units.step {
     journey.tick(Controls { throttle: :crawl })
   }
@@ -102,11 +102,11 @@ test "Light stops a crawl and lets the passenger off, even if the throttle is le
 fn Journey.tea_left(self) -> Int { @cups.sum(cup => cup.spoons) }
 
 test "snatching the slack spills tea, and so does braking hard, but not the light brake" {
-  var snatched = Journey.new([halt(1000, [1])])
+  var snatched = level_journey([halt(1000, [1])])
   snatched.run(Controls { throttle: :full }, 100)
   expect snatched.calls[0].spilled > 0
 
-  var journey = Journey.new([halt(1000, [1])])
+  var journey = level_journey([halt(1000, [1])])
   journey.run(Controls { throttle: :half }, 100)
   journey.run(Controls { throttle: :full }, 200)
   expect journey.calls[0].spilled == 0
@@ -116,7 +116,7 @@ test "snatching the slack spills tea, and so does braking hard, but not the ligh
 }
 
 test "the record counts just what left the cups" (moves: List<(Controls, u8)>) {
-  var journey = Journey.new([halt(1_000_000, [1])])
+  var journey = level_journey([halt(1_000_000, [1])])
   for (controls, ticks) in moves {
     journey.run(controls, Int(ticks))
     expect journey.calls[0].spilled + journey.tea_left() == 32
@@ -126,7 +126,7 @@ test "the record counts just what left the cups" (moves: List<(Controls, u8)>) {
 test "tea spills in just the cars that are jolted" (moves: List<(Controls, u8)>) {
   // The first move snatches the slack, so that every run spills something.
   snatch = (Controls { throttle: :full }, u8(100))
-  var journey = Journey.new([halt(1_000_000, [1])])
+  var journey = level_journey([halt(1_000_000, [1])])
   for (controls, ticks) in [snatch] + moves {
     for _ in 0..ticks {
       before = journey
@@ -143,7 +143,7 @@ test "tea spills in just the cars that are jolted" (moves: List<(Controls, u8)>)
 }
 
 test "the cups are topped up after each station, and a finished record stays as it is" {
-  var journey = Journey.new([halt(20, [1])])
+  var journey = level_journey([halt(20, [1])])
   while journey.next_call() is not none { journey.tick(Controls { throttle: :full }) }
   finished = journey.calls
   expect finished[0].spilled > 0 and journey.tea_left() == 32
@@ -152,7 +152,7 @@ test "the cups are topped up after each station, and a finished record stays as 
 }
 
 test "a splash dies down even if the journey ends during it" {
-  var journey = Journey.new([halt(-9, [1])])
+  var journey = level_journey([halt(-9, [1])])
   while journey.next_call() is not none { journey.tick(Controls { throttle: :full }) }
   expect journey.cups.any(cup => cup.is_splashing())
   journey.run(Controls { throttle: :full }, ticks_per_second)
@@ -161,7 +161,7 @@ test "a splash dies down even if the journey ends during it" {
 
 // Crawls up to a station, and presses Space at the first tick that leaves its door this far past.
 fn overshot(station: Station, distance: Int) -> Journey {
-  var crawling = Journey.new([station])
+  var crawling = hill_journey([station])
   loop {
     crawling.tick(Controls { throttle: :crawl })
     var stopped = copy crawling
@@ -189,7 +189,7 @@ test "on a steep climb, releasing the brake saves a door that's half a step past
 }
 
 test "on either climb, cars that roll back come to rest, so that their doors can open" {
-  var running = Journey.new([halt(1000, [4], each(Slope.climb, :steep_climb))])
+  var running = hill_journey([halt(1000, [4], each(Slope.climb, :steep_climb))])
   throttle = each(levers.Throttle.crawl, :half, :full)
   running.run(Controls { throttle }, 1000)
   for handle in [brake.Handle.light, :firm, :full] {
@@ -205,7 +205,7 @@ test "on either climb, cars that roll back come to rest, so that their doors can
 }
 
 test "after a hard stop on a climb, a release can edge the engine forward and lose a door" {
-  var journey = Journey.new(route.generate_hills(134))
+  var journey = Journey.new(route.generate(134, :hills))
   platform = journey.calls[0].station.platform
   while door.alignment(journey.train, 1, platform) is :short(gap) and gap > 86 * units.step / 10 {
     journey.tick(Controls { throttle: :full })
@@ -225,7 +225,7 @@ test "after a hard stop on a climb, a release can edge the engine forward and lo
 
 // Returns how far the engine goes before it halts, and all the tea that's spilled in the stop.
 fn stop_from(throttle: levers.Throttle, controls: Controls) -> (Int, Int) {
-  var journey = Journey.new([halt(1000, [1])])
+  var journey = level_journey([halt(1000, [1])])
   journey.run(Controls { throttle: :crawl }, 200)
   journey.run(Controls { throttle }, 400)
   expect journey.calls[0].spilled == 0

@@ -30,7 +30,7 @@ pub fn lines_with_every_leg() -> List<u32> {
   leg_count = (4 + 4 * 4 + 6 * 4 + 4 * 3) * 81
   var lines = List<u32>(), seen = Set<Leg>()
   for seed in 0..30_000 {
-    its_legs = of(route.generate(u32(seed)))
+    its_legs = of(route.generate(u32(seed), :level).stations)
     if its_legs.all(leg => seen.has(leg)) { continue }
 
     seen.extend(its_legs)
@@ -46,14 +46,14 @@ pub fn share_of_lines(part: Int, parts: Int) -> List<u32> {
   lines_with_every_leg().filter(line => Int(line) % parts == part)
 }
 
-pub fn is_flawless_on_any_slopes(line: u32) -> Bool {
-  var stations = route.generate_hills(line)
+pub fn is_flawless_on_any_slopes(line_number: u32) -> Bool {
+  var line = route.generate(line_number, :hills)
 
   // In these 20 orders, each two stations in a row have each two slopes once.
   for first in 0..5 {
     for stride in 1..5 {
-      for at, edit station in stations { station.slope = Slope.all[(first + stride * at) % 5] }
-      if not driver.drives_flawlessly(stations) { return false }
+      for at, edit station in line.stations { station.slope = Slope.all[(first + stride * at) % 5] }
+      if not driver.drives_flawlessly(line) { return false }
     }
   }
 

@@ -1,8 +1,9 @@
 // The levers, worked by the keys.
-import ./app { Terrain }
+import ./app { Phase }
 import ./consist
 import ./driver
 import ./player { Player, ctrl_z, down, left, right, up }
+import ./route { Terrain }
 
 // Levers that have just been set so, with no wait for Space.
 pub fn set_at(controls: Controls) -> Levers {
@@ -148,7 +149,7 @@ fn Player.engine_pressure(self) -> Int { @app.run.train.brake.pressure(consist.e
 
 test "B shuts off and brakes at once, wherever the levers were, and even as the journey ends" {
   var player = Player.new(7, each(Terrain.all))
-  player.get_under_way(each(app.Phase.driving, :ending(5)))
+  player.get_under_way(each(Phase.driving, :ending(5)))
   player.app.levers = set_at(Controls { throttle: each(Throttle.all), handle: each(Handle.all) })
 
   player.press(each("b", "B"))
@@ -274,8 +275,7 @@ test "after Ctrl-Z, the lock has just as long left" {
 }
 
 test "a new journey has no lock" {
-  (phase, key) =
-    each((app.Phase.paused, "r"), (:finished, "r"), (:finished, "\r"), (:finished, "h"))
+  (phase, key) = each((Phase.paused, "r"), (:finished, "r"), (:finished, "\r"), (:finished, "h"))
   var player = Player.new(7)
   player.brake_in_emergency()
   player.wait(2 * 20)

@@ -7,32 +7,39 @@ import ./record
 
 pub fn show_briefing(edit game: App) {
   notice("The Smallest Station", () => {
-    ui.text(briefing.text(game.terrain))
-    show_keys("Enter drive   H {game.terrain.other}   Q quit")
+    ui.text(briefing.text(game.run.terrain))
+    show_keys("Enter drive   H {game.run.terrain.other}   Q quit")
     if ui.is_pressed(:enter) { game.phase = :driving }
-    if is_letter_pressed('h') { game = App.new(game.line, game.terrain.other, :briefing) }
+    if is_letter_pressed('h') {
+      game = App.new(game.line_number, game.run.terrain.other, :briefing)
+    }
   })
 }
 
 pub fn show_pause(edit game: App) {
-  notice("Paused on {game.terrain.title} {game.line}", () => {
-    ui.text(briefing.text(game.terrain))
+  notice("Paused on {game.run.terrain.title} {game.line_number}", () => {
+    ui.text(briefing.text(game.run.terrain))
     show_keys("Enter carry on   R start again   Q quit")
     if ui.is_pressed(:enter) or is_letter_pressed('p') or ui.is_pressed(:escape) {
       game.phase = :driving
     }
 
-    if is_letter_pressed('r') { game = App.new(game.line, game.terrain, :driving) }
+    if is_letter_pressed('r') { game = App.new(game.line_number, game.run.terrain, :driving) }
   })
 }
 
 pub fn show_record(edit game: App) {
-  notice("Journey record for {game.terrain.title} {game.line}", () => {
-    for line in record.lines(game.run.calls) { ui.label(line) }
-    show_keys("Enter next line   R this line again   H {game.terrain.other}   Q quit")
-    if ui.is_pressed(:enter) { game = App.new(game.line +% 1, game.terrain, :driving) }
-    if is_letter_pressed('r') { game = App.new(game.line, game.terrain, :driving) }
-    if is_letter_pressed('h') { game = App.new(game.line, game.terrain.other, :driving) }
+  notice("Journey record for {game.run.terrain.title} {game.line_number}", () => {
+    for line in record.lines(game.run) { ui.label(line) }
+    show_keys("Enter next line   R this line again   H {game.run.terrain.other}   Q quit")
+    if ui.is_pressed(:enter) {
+      game = App.new(game.line_number +% 1, game.run.terrain, :driving)
+    }
+
+    if is_letter_pressed('r') { game = App.new(game.line_number, game.run.terrain, :driving) }
+    if is_letter_pressed('h') {
+      game = App.new(game.line_number, game.run.terrain.other, :driving)
+    }
   })
 }
 

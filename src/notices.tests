@@ -1,9 +1,8 @@
-import ./app { Terrain }
 import ./fixtures { halt }
 import ./journey { Journey }
 import ./levers { Controls }
 import ./player { Player, up }
-import ./route
+import ./route { Terrain }
 
 // The keys on every screen
 
@@ -24,8 +23,7 @@ table outcome_on_line_7(phase: app.Phase, key: Str) -> Outcome {
 }
 
 fn at_the_start(line: u32, terrain: Terrain, phase: app.Phase) -> App {
-  stations = if terrain is :hills { route.generate_hills(line) } else { route.generate(line) }
-  App { line, terrain, run: Journey.new(stations), phase }
+  App { line_number: line, run: Journey.new(route.generate(line, terrain)), phase }
 }
 
 test "on each screen, each key does its own job and nothing else" {
@@ -138,7 +136,8 @@ test "the record comes up after the last station, and offers this line or the ne
 
   (key, line) = each(("r", 1), ("\r", 2))
   player.press(key)
-  expect player.app.run.calls.map(call => call.station) == route.generate(u32(line))
+  expect player.app.run.calls.map(call => call.station)
+    == route.generate(u32(line), :level).stations
   player.expect_to_see(["1/5"])
 }
 
@@ -153,15 +152,15 @@ test "the whole record is on the screen" {
   player.press("ddd")
   while player.app.phase is not :finished { player.skip(1) }
   screen = player.screen()
-  for line in record.lines(player.app.run.calls) { expect screen.contains(line) }
-  for station in route.generate(1) { expect screen.contains(station.name) }
+  for line in record.lines(player.app.run) { expect screen.contains(line) }
+  for station in route.generate(1, :level).stations { expect screen.contains(station.name) }
 }
 
 test "at 80 by 20, a hill line's whole record shows, and H leaves no trace of the hills" {
   var player = Player.new(7, :hills, size: (80, 20))
   player.press("ddd")
   while player.app.phase is not :finished { player.skip(1) }
-  player.expect_to_see(record.lines(player.app.run.calls))
+  player.expect_to_see(record.lines(player.app.run))
   player.expect_to_see([
     "Journey record for hill line 7",
     "Narrowly ↘ ",

@@ -2,11 +2,11 @@
 // with no terminal.
 import extra/term_ui as ui
 import extra/tui
-import ./app { App, Phase, Terrain }
+import ./app { App, Phase }
 import ./consist
 import ./journey { Journey }
 import ./levers { Controls }
-import ./route { Station }
+import ./route { Line, Station, Terrain }
 import ./view
 
 pub const up = "\x1b[A"
@@ -28,7 +28,9 @@ pub fn Player.new(
   only_station: Station? = none,
 ) -> Player {
   var game = App.new(line, terrain, phase)
-  if only_station is some(station) { game.run = Journey.new([station]) }
+  if only_station is some(station) {
+    game.run = Journey.new(Line { terrain, stations: [station] })
+  }
 
   var player = Player { app: game, session: ui.Session.new(size), size }
   _ = player.screen()
@@ -83,8 +85,9 @@ pub fn Player.expect_to_see(edit self, texts: [Str]) {
 
 // An App has no `==`, because of the history that its brake keeps for the proofs.
 pub fn Player.expect_app(self, expected: App) {
-  expect (@app.line, @app.phase, @app.levers) == (expected.line, expected.phase, expected.levers)
-  expect @app.terrain == expected.terrain and @app.run.track == expected.run.track
+  expect (@app.line_number, @app.phase, @app.levers)
+    == (expected.line_number, expected.phase, expected.levers)
+  expect @app.run.terrain == expected.run.terrain and @app.run.track == expected.run.track
   expect @app.run.calls == expected.run.calls
   expect @app.run.train.fronts == expected.run.train.fronts
   for car in 1..=consist.car_count {

@@ -1,11 +1,11 @@
 // Stops and whole journeys, played from the start of a line.
-import ./app { Terrain }
 import ./door
 import ./driver
 import ./fixtures { column_of, halt }
 import ./levers { Controls, Levers }
 import ./player { Player, down, left, right, up }
 import ./record
+import ./route { Terrain }
 import ./units
 
 // Following the advice
@@ -165,7 +165,7 @@ fn outcome_of(keys: Str, terrain: Terrain) -> (List<Int>, Text) {
     }
   }
 
-  lines = record.lines(player.app.run.calls)
+  lines = record.lines(player.app.run)
   totals = lines.first_where(line => line.starts_with("In all")) else panic("there are no totals")
   (copy player.app.run.train.fronts[..], totals.words().list().join(" "))
 }

@@ -20,8 +20,7 @@ pub spec fn about_room(before: App, after: App, size: (Int, Int)) -> Bool {
   has_room(size)
     or (identical(after.run, before.run)
       and after.levers == before.levers
-      and after.line == before.line
-      and after.terrain == before.terrain
+      and after.line_number == before.line_number
       and after.phase == halted(before.phase))
 }
 

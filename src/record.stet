@@ -1,6 +1,6 @@
 // The record of a finished journey: lateness, missed doors and spilled tea.
-import ./journey { Call }
-import ./route { Station }
+import ./journey { Call, Journey }
+import ./route { Station, Terrain }
 
 pub data Marks { seconds_late: Int, missed_doors: Int, spoons_spilled: Int }
 
@@ -43,21 +43,21 @@ fn Marks.as_row(self, name: Str) -> Text {
   row(name, late, "{@missed_doors}", @spoons_spilled.with_noun("spoon", "spoons"))
 }
 
-fn marked_name(station: Station) -> Text {
-  if station.slope is some(slope) { "{station.name} {slope.mark}" } else { station.name }
+fn marked_name(station: Station, terrain: Terrain) -> Text {
+  if terrain is :hills { "{station.name} {station.slope.mark}" } else { station.name }
 }
 
-pub fn lines(calls: [Call]) -> List<Text> {
+pub fn lines(run: Journey) -> List<Text> {
   // The verdict is "Flawless" just when nothing was late, spilled or missed.
-  claim result[result.size - 1].starts_with("Flawless") == is_faultless(calls)
+  claim result[result.size - 1].starts_with("Flawless") == is_faultless(run.calls)
 
   heading = row("Station", "Lateness", "Missed doors", "Spilled tea")
   rule = "─".repeat(heading.size)
-  total = totals(calls)
+  total = totals(run.calls)
 
   var rows: List<Text> = [heading, rule]
-  for index, call in calls {
-    rows.push(totals(calls[index..=index]).as_row(marked_name(call.station)))
+  for index, call in run.calls {
+    rows.push(totals(run.calls[index..=index]).as_row(marked_name(call.station, run.terrain)))
   }
 
   rows.append([rule, total.as_row("In all"), ""])

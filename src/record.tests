@@ -1,25 +1,17 @@
-import ./door { Platform }
-import ./fixtures { halt }
-import ./journey { Journey }
+import ./fixtures { halt, hill_journey, level_journey }
 import ./levers { Controls }
-import ./route { Station }
 import ./track
 
 test "the record has a row for each station, and adds them up" {
-  var run = Journey.new([
-    Station { name: "Here", platform: Platform { steps_along: -9 }, cars: [1], seconds_allowed: 5 },
-    Station {
-      name: "Near",
-      platform: Platform { steps_along: 9 },
-      cars: [1, 2],
-      seconds_allowed: 1,
-    },
-    Station { name: "Far", platform: Platform { steps_along: 90 }, cars: [4], seconds_allowed: 2 },
+  var run = level_journey([
+    Station { ..halt(-9, [1]), name: "Here", seconds_allowed: 5 },
+    Station { ..halt(9, [1, 2]), name: "Near", seconds_allowed: 1 },
+    Station { ..halt(90, [4]), name: "Far", seconds_allowed: 2 },
   ])
 
   for _ in 0..25 { run.tick(Controls {}) }
   while run.next_call() is not none { run.tick(Controls { throttle: :full }) }
-  expect lines(run.calls) == [
+  expect lines(run) == [
     "Station           Lateness   Missed doors   Spilled tea",
     "───────────────────────────────────────────────────────",
     "Here               on time              0      0 spoons",
@@ -34,14 +26,14 @@ test "the record has a row for each station, and adds them up" {
 }
 
 test "a very bad call goes on the record in full" {
-  var run = Journey.new([halt(70, [1, 2, 3])]), ticks = 0
+  var run = level_journey([halt(70, [1, 2, 3])]), ticks = 0
   while run.next_call() is not none {
     run.tick(Controls { throttle: if ticks < 3600 * 20 { :shut } else { :full } })
     ticks += 1
   }
 
   expect ticks / 20 == 3612
-  rows = lines(run.calls).map(line => line.words().list().join(" "))
+  rows = lines(run).map(line => line.words().list().join(" "))
   expect rows[2] == "Halt 3602 s 3 3 spoons" and rows[4] == "In all 3602 s 3 3 spoons"
   expect rows[6] == "Demerits: 3695"
 }
@@ -49,7 +41,7 @@ test "a very bad call goes on the record in full" {
 test "on a hill line each station has its mark, and the columns still line up" {
   stations =
     track.Slope.all.map(slope => Station { ..halt(70, [1], slope), name: "Little Doormat" })
-  expect lines(Journey.new(stations).calls)[..7] == [
+  expect lines(hill_journey(stations))[..7] == [
     "Station           Lateness   Missed doors   Spilled tea",
     "───────────────────────────────────────────────────────",
     "Little Doormat ↗↗  on time              0      0 spoons",

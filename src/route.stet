@@ -5,6 +5,11 @@ import ./door { Platform }
 import ./track { Section, Slope, Track }
 import ./units { step }
 
+pub table Terrain | title: Str  | other: Terrain {
+  level           | "line"      | :hills
+  hills           | "hill line" | :level
+}
+
 pub data Station {
   name: Text,
   platform: Platform,
@@ -12,8 +17,24 @@ pub data Station {
   cars: List<Car>,
   // The time allowed, from finishing with the station before to finishing with this one.
   seconds_allowed: Int,
-  // Only a hill line's stations have one.
-  slope: Slope? = none,
+  slope: Slope,
+}
+
+// A hill line has a level station too, so only the terrain says whether a line has hills.
+pub data Line { terrain: Terrain, stations: List<Station> }
+  where terrain is :hills or stations.all(station => station.slope is :level)
+
+pub fn generate(seed: u32, terrain: Terrain) -> Line {
+  claim result.terrain == terrain
+  claim result.stations
+    == if terrain is :hills { hill_stations(seed) } else { level_stations(seed) }
+
+  stations = match terrain {
+    :level => level_stations(seed)
+    :hills => hill_stations(seed)
+  }
+
+  Line { terrain, stations }
 }
 
 // The line gets busier as it goes.
@@ -35,7 +56,7 @@ fn seconds_allowed(steps_driven: Int, cars: [Car]) -> Int {
   steps_driven / 7 + 11 + 4 * cars.size + 4 * (cars[cars.size - 1] - cars[0])
 }
 
-pub fn generate(seed: u32) -> List<Station> {
+fn level_stations(seed: u32) -> List<Station> {
   // Each platform is further past the one before than the train is long. So no door can be carried
   // past a station while the train is still calling at the one before.
   claim result.size == 5
@@ -60,6 +81,7 @@ pub fn generate(seed: u32) -> List<Station> {
       platform: Platform { steps_along },
       cars,
       seconds_allowed: seconds_allowed(steps_driven, cars),
+      slope: :level,
     })
   }
 
@@ -70,19 +92,18 @@ pub fn generate(seed: u32) -> List<Station> {
 const seconds_for_slope = 4
 
 // The same line, with a different slope at each station.
-pub fn generate_hills(seed: u32) -> List<Station> {
+fn hill_stations(seed: u32) -> List<Station> {
   claim result.size == 5
   claim every index, station in result {
-    level = generate(seed)[index]
+    level = level_stations(seed)[index]
     station.name == level.name
       and station.platform == level.platform
       and station.cars == level.cars
       and station.seconds_allowed == level.seconds_allowed + 4
-      and station.slope is not none
   }
 
   // This stream is apart from the one that chose the stations, so any line may have any order.
-  var rng = random.stream(seed, 1), stations = generate(seed)
+  var rng = random.stream(seed, 1), stations = level_stations(seed)
   slopes = rng.sample(Slope.all, stations.size)
   for index, edit station in stations {
     station.slope = slopes[index]
@@ -104,17 +125,19 @@ spec fn is_section_of(stations: [Station], index: Int, section: Section) -> Bool
 }
 
 // The first slope begins as if there were a platform at the engine's nose.
-pub fn lay_track(stations: [Station]) -> Track {
-  claim if stations.all(station => station.slope is none) { result.sections.is_empty() }
-  claim if stations.all(station => station.slope is not none) {
-    result.sections.size == stations.size
-      and every index, section in result.sections { is_section_of(stations, index, section) }
+pub fn lay_track(line: Line) -> Track {
+  claim if line.terrain is :level { result.sections.is_empty() }
+  claim if line.terrain is :hills {
+    result.sections.size == line.stations.size
+      and every index, section in result.sections { is_section_of(line.stations, index, section) }
   }
 
+  if line.terrain is :level { return Track { sections: [] } }
+
   var sections = List<Section>(), start = slope_overrun
-  for station in stations {
+  for station in line.stations {
     end = station.platform.steps_along + slope_overrun
-    if station.slope is some(slope) { sections.push(Section { start, end, slope }) }
+    sections.push(Section { start, end, slope: station.slope })
     start = end
   }
 
@@ -122,7 +145,7 @@ pub fn lay_track(stations: [Station]) -> Track {
 }
 
 test "a line has five different stations in order, and nine passengers" (seed: u32) {
-  stations = generate(seed)
+  stations = generate(seed, :level).stations
   expect Set.of(stations.map(station => station.name)).size == 5
   expect stations.map(station => Set.of(station.cars).size) == [1, 1, 2, 2, 3]
   for index in 1..stations.size {
@@ -130,11 +153,11 @@ test "a line has five different stations in order, and nine passengers" (seed: u
   }
 }
 
-expect generate(1) == generate(1) and generate(1) != generate(2)
+expect generate(1, :level) == generate(1, :level) and generate(1, :level) != generate(2, :level)
 
 // Players can pass a line's number on, so it shouldn't come to mean another line by accident.
 test "line 7 stays the same" {
-  timetable = generate(7).map(
+  timetable = generate(7, :level).stations.map(
     station => (station.name, station.platform.steps_along, station.cars, station.seconds_allowed)
   )
   expect timetable == [
@@ -147,24 +170,23 @@ test "line 7 stays the same" {
 }
 
 test "a hill line is the level line with 4 more seconds and a slope at each station" (seed: u32) {
-  hills = generate_hills(seed)
-  expect Set.of(hills.filter_map(station => station.slope)).size == 5
-  expect generate(seed) == hills.map(station => {
-    Station { ..station, seconds_allowed: station.seconds_allowed - 4, slope: none }
+  hills = generate(seed, :hills).stations
+  expect Set.of(hills.map(station => station.slope)).size == 5
+  expect generate(seed, :level).stations == hills.map(station => {
+    Station { ..station, seconds_allowed: station.seconds_allowed - 4, slope: :level }
   })
 
-  expect lay_track(generate(seed)).sections.is_empty()
+  expect lay_track(generate(seed, :level)).sections.is_empty()
 }
 
 test "the slopes can come in any of their 120 orders" {
-  orders =
-    List.filled_by(2000, seed => generate_hills(u32(seed)).filter_map(station => station.slope))
+  orders = List.filled_by(2000, seed => hill_stations(u32(seed)).map(station => station.slope))
   expect Set.of(orders).size == 120
 }
 
 test "hill line 7 stays the same" {
-  stations = generate_hills(7)
-  expect stations.map(station => (station.name, station.seconds_allowed)) == [
+  line = generate(7, :hills)
+  expect line.stations.map(station => (station.name, station.seconds_allowed)) == [
     ("Narrowly", 39),
     ("Thimble Green", 31),
     ("Stamp End", 40),
@@ -172,7 +194,7 @@ test "hill line 7 stays the same" {
     ("Great Smidgen", 50),
   ]
 
-  expect lay_track(stations).sections == [
+  expect lay_track(line).sections == [
     Section { start: 30, end: 170, slope: :fall },
     Section { start: 170, end: 248, slope: :steep_climb },
     Section { start: 248, end: 330, slope: :climb },

@@ -1,5 +1,5 @@
 // These tests read the picture as a player does, and don't ask the camera where anything is.
-import ./fixtures { halt }
+import ./fixtures { halt, hill_journey, level_journey }
 import ./levers { Controls }
 import ./route
 
@@ -65,7 +65,7 @@ fn check_doors(run: Journey) {
 test "each car's door is drawn truly, from just short of the platform to just past it" {
   car = Car(each(1, 2, 3, 4))
   passengers: List<Car> = if each(true, false) { [car] } else { [] }
-  var approaching = Journey.new([halt(2 - 6 * car, passengers)]), gaps = Set<Int>()
+  var approaching = level_journey([halt(2 - 6 * car, passengers)]), gaps = Set<Int>()
   for _ in 0..70 {
     for _ in 0..3 { approaching.tick(Controls { throttle: :crawl }) }
     var run = copy approaching
@@ -81,7 +81,7 @@ test "each car's door is drawn truly, from just short of the platform to just pa
 }
 
 test "the doors are drawn truly however the train is driven" (moves: List<(Controls, u8)>) {
-  var run = Journey.new([halt(-9, [1, 2, 4])])
+  var run = level_journey([halt(-9, [1, 2, 4])])
   for (controls, ticks) in moves {
     for _ in 0..ticks % 64 { run.tick(controls) }
     check_doors(run)
@@ -90,7 +90,7 @@ test "the doors are drawn truly however the train is driven" (moves: List<(Contr
 
 test "a passenger goes down the steps of their own doorway, and then stands by the platform" {
   car = Car(each(1, 2, 3, 4))
-  var run = Journey.new([halt(-3 - 6 * car, [car])])
+  var run = level_journey([halt(-3 - 6 * car, [car])])
   for tick in 0..24 {
     run.tick(Controls {})
     check_doors(run)
@@ -105,14 +105,14 @@ test "a passenger goes down the steps of their own doorway, and then stands by t
 }
 
 test "the platform is two columns wide all the way down, under its nameboard's post" {
-  picture = Picture.of(Journey.new([halt(2, [1])]))
+  picture = Picture.of(level_journey([halt(2, [1])]))
   for height in -1..=1 { expect picture.columns_of('█', height) == [72, 73] }
   for height in 2..8 { expect picture.row(height)[72..74] == ['▕', '▏'] }
   expect picture.row(8)[70..76] == " Halt ".char_list()
 }
 
 test "only the next station's passengers are pointed out" {
-  var run = Journey.new([halt(-9, [1]), halt(70, [3]), halt(140, [4])])
+  var run = level_journey([halt(-9, [1]), halt(70, [3]), halt(140, [4])])
   expect Picture.of(run).columns_of('▼', speech_height) == Picture.of(run).doorway(1)
   for _ in 0..25 { run.tick(Controls {}) }
   expect Picture.of(run).columns_of('▼', speech_height) == Picture.of(run).doorway(3)
@@ -121,7 +121,7 @@ test "only the next station's passengers are pointed out" {
 test "a passenger who's carried past shouts for 20 steps, even if another waits at that door" {
   (car, next_car) = (Car(each(1, 4)), Car(each(1, 4)))
   station = halt(10, [car])
-  var run = Journey.new([halt(-70, [2]), station, halt(80, [next_car])])
+  var run = level_journey([halt(-70, [2]), station, halt(80, [next_car])])
   for _ in 0..100 {
     for _ in 0..4 { run.tick(Controls { throttle: :half }) }
     picture = Picture.of(run)
@@ -140,7 +140,7 @@ test "a passenger who's carried past shouts for 20 steps, even if another waits 
 }
 
 test "at speed the train holds its place in the picture, and the country goes by backward" {
-  var run = Journey.new([])
+  var run = level_journey([])
   for _ in 0..400 { run.tick(Controls { throttle: :half }) }
   for _ in 0..20 {
     pole = Picture.of(run).columns_of('┼', 7).first_where(column => column > 10)
@@ -153,7 +153,7 @@ test "at speed the train holds its place in the picture, and the country goes by
 }
 
 test "the platform only comes nearer as the train slows down for it" {
-  var run = Journey.new([halt(70, [1])]), columns = List<Int>()
+  var run = level_journey([halt(70, [1])]), columns = List<Int>()
   for _ in 0..each(300..305) { run.tick(Controls { throttle: :half }) }
   while not run.train.is_still(engine) {
     run.tick(Controls { handle: :light })
@@ -167,14 +167,14 @@ test "the platform only comes nearer as the train slows down for it" {
 
 test "a waiting passenger's door is yellow, which no other door is" {
   var frame = Frame.new((80, 14))
-  draw(edit frame, Journey.new([halt(70, [2])]), :shut)
+  draw(edit frame, level_journey([halt(70, [2])]), :shut)
   yellow = frame.runs()[12 - 3].filter(run => run.style.color is :yellow)
   expect yellow.map(run => run.text) == ["▓▓"]
 }
 
 test "each puff of smoke is whole, and no scenery touches it" {
   throttle = each(Throttle.all)
-  var run = Journey.new([])
+  var run = level_journey([])
   for _ in 0..600 {
     run.tick(Controls { throttle: :full })
     picture = Picture.of(run, throttle)
@@ -198,14 +198,14 @@ test "each slope's track looks different, with no post in view" {
     (:fall, `\═══`),
     (:steep_fall, `\\══`),
   )
-  var run = Journey.new([halt(1000, [1], slope)])
+  var run = hill_journey([halt(1000, [1], slope)])
   for _ in 0..600 { run.tick(Controls { throttle: :half }) }
   picture = Picture.of(run)
   expect pattern.repeat(21).contains(picture.text(0)) and not picture.text(1).contains("┃")
 }
 
 test "with car 2's middle at a change, the post stands over it, and the track changes under it" {
-  var run = Journey.new([halt(70, [1], :climb), halt(200, [1], :steep_fall)])
+  var run = hill_journey([halt(70, [1], :climb), halt(200, [1], :steep_fall)])
   while run.train.fronts[2] < 205 * units.step / 2 { run.tick(Controls { throttle: :crawl }) }
   picture = Picture.of(run, each(Throttle.all))
   middle = picture.rear_of(2) + 5
@@ -215,8 +215,8 @@ test "with car 2's middle at a change, the post stands over it, and the track ch
 }
 
 // The posts that pass the engine's chimney, each with how many steps along it is and its mark.
-fn posts_passed(stations: [route.Station]) -> List<(Int, Text)> {
-  var run = Journey.new(stations), posts = List<(Int, Text)>()
+fn posts_passed(line: route.Line) -> List<(Int, Text)> {
+  var run = Journey.new(line), posts = List<(Int, Text)>()
   while run.train.fronts[engine] < 650 * units.step {
     run.tick(Controls { throttle: :full })
     picture = Picture.of(run, :full)
@@ -230,9 +230,13 @@ fn posts_passed(stations: [route.Station]) -> List<(Int, Text)> {
 }
 
 test "a post with the new mark stands at each change, and nowhere else" {
-  expect posts_passed(route.generate_hills(7))
+  expect posts_passed(route.generate(7, :hills))
     == [(30, "↘"), (170, "↗↗"), (248, "↗"), (330, "→"), (476, "↘↘"), (591, "→")]
-  expect posts_passed([halt(70, [1], :level), halt(140, [1], :fall), halt(210, [1], :level)])
-    == [(100, "↘"), (170, "→")]
-  expect posts_passed(route.generate(7)).is_empty()
+  stations: List<route.Station> = [
+    halt(70, [1], :level),
+    halt(140, [1], :fall),
+    halt(210, [1], :level),
+  ]
+  expect posts_passed(route.Line { terrain: :hills, stations }) == [(100, "↘"), (170, "→")]
+  expect posts_passed(route.generate(7, :level)).is_empty()
 }

@@ -3,6 +3,7 @@ import extra/tui { Frame, Style }
 import ./consist { Car }
 import ./door { Alignment, Door }
 import ./journey { Call, Journey }
+import ./route { Station, Terrain }
 import ./track { Slope }
 import ./units { in_steps, step }
 
@@ -14,25 +15,36 @@ const ruler_steps = 60
 
 const muted = Style { dim: true }
 
+// The heading has the station's title, then its doors, and then the clock. The doors begin just
+// past the longest title, which on a hill line has a slope in it.
+table first_door_column(terrain: Terrain) -> Int {
+  :level => 25
+  :hills => 35
+}
+
+const door_columns = 10
+const clock_column = 65
+
+fn title(station: Station, terrain: Terrain) -> Text {
+  if terrain is :hills { "{station.name}, {station.slope.label}" } else { station.name }
+}
+
 pub fn draw_heading(edit frame: Frame, run: Journey) {
   index = run.next_call() else return frame.put(1, 0, "End of the line", Style { bold: true })
   call = run.calls[index]
-  (station, doors_column) = match call.station.slope {
-    none => (call.station.name, 25)
-    some(slope) => ("{call.station.name}, {slope.label}", 35)
-  }
-
+  station = title(call.station, run.terrain)
   frame.put(1, 0, "{index + 1}/{run.calls.size} {station}", Style { bold: true })
   for place, car in call.station.cars {
     (mark, color) = door_mark(call.door(car))
-    frame.put(doors_column + 10 * place, 0, "{mark} Car {car}", Style { color })
+    column = first_door_column(run.terrain) + door_columns * place
+    frame.put(column, 0, "{mark} Car {car}", Style { color })
   }
 
   seconds = call.seconds_in_hand()
   if seconds >= 0 {
-    frame.put(65, 0, "Due in {seconds} s", Style {})
+    frame.put(clock_column, 0, "Due in {seconds} s", Style {})
   } else {
-    frame.put(65, 0, "{call.seconds_late()} s late", Style { color: :red, bold: true })
+    frame.put(clock_column, 0, "{call.seconds_late()} s late", Style { color: :red, bold: true })
   }
 }
 
@@ -88,8 +100,8 @@ fn advice(call: Call, car: Car, alignment: Alignment) -> Text {
   }
 }
 
-fn overshoot_advice(slope: Slope?) -> Text {
-  if slope is some(:climb | :steep_climb) { return "Stop, then release to roll it back." }
+fn overshoot_advice(slope: Slope) -> Text {
+  if slope is :climb | :steep_climb { return "Stop, then release to roll it back." }
 
   "If it won't spring back, drive on."
 }

@@ -1,6 +1,5 @@
-import ./fixtures { column_of, endless, halt }
+import ./fixtures { column_of, endless, halt, hill_journey, level_journey }
 import ./levers { Controls }
-import ./route { Station }
 import ./train { Train }
 
 fn ruler(alignment: Alignment) -> Text {
@@ -56,7 +55,7 @@ fn approach(run: Journey) -> List<Text> {
 }
 
 test "the ruler and the advice both follow the foremost door that has a passenger" {
-  var run = Journey.new([halt(-9, [1]), halt(-15, [2, 4])])
+  var run = level_journey([halt(-9, [1]), halt(-15, [2, 4])])
   for _ in 0..25 { run.tick(Controls {}) }
   expect approach(run) == [
     " Approach ··········50········40········30········20······☺·10········█",
@@ -65,7 +64,7 @@ test "the ruler and the advice both follow the foremost door that has a passenge
 }
 
 test "the advice says why a door at the platform has shut" {
-  var run = Journey.new([halt(-9, [1])])
+  var run = level_journey([halt(-9, [1])])
   run.tick(Controls {})
   expect approach(run)[1].trim() == "Car 1's door is open. Hold still!"
   while run.train.is_still(1) { run.tick(Controls { throttle: :crawl }) }
@@ -79,10 +78,11 @@ fn do_cars_roll_back(slope: Slope) -> Bool {
 }
 
 test "a door that's past is to be rolled back just where the cars would, and the advice is whole" {
-  slope: Slope? = each(none, :steep_climb, :climb, :level, :fall, :steep_fall)
+  (terrain, slope) =
+    each([(Terrain.level, Slope.level)] + Slope.all.map(slope => (Terrain.hills, slope)))
   (car, steps) = (Car(each(1..=4)), each(0..4))
-  run = Journey.new([halt(-4 - 6 * car - steps, [car], slope)])
-  remedy = if do_cars_roll_back(slope else :level) {
+  run = Journey.new(route.Line { terrain, stations: [halt(-4 - 6 * car - steps, [car], slope)] })
+  remedy = if do_cars_roll_back(slope) {
     "Stop, then release to roll it back."
   } else {
     "If it won't spring back, drive on."
@@ -98,7 +98,7 @@ fn heading(run: Journey) -> Text {
 }
 
 test "the heading has the next station's doors, and is late just when the record would be" {
-  var run = Journey.new([halt(-9, [1]), halt(-21, [2, 3, 4]), halt(90, [1])])
+  var run = level_journey([halt(-9, [1]), halt(-21, [2, 3, 4]), halt(90, [1])])
   for _ in 0..25 + 11 * 20 - 1 { run.tick(Controls {}) }
   expect heading(run) == "2/3 Halt ✗ Car 2 ✓ Car 3 ☺ Car 4 Due in 0 s"
   run.tick(Controls {})
@@ -107,7 +107,7 @@ test "the heading has the next station's doors, and is late just when the record
 
 test "the heading names the next station's slope all the way there, even with the longest name" {
   words = ["steep climb", "climb", "level", "fall", "steep fall"]
-  var run = Journey.new(Slope.all.map(slope => {
+  var run = hill_journey(Slope.all.map(slope => {
     Station { ..halt(70 + 70 * Int(slope), [1, 2, 4], slope), name: "Little Doormat" }
   }))
 

@@ -19,8 +19,6 @@ fn Section.covers(self, position: Int) -> Bool { @start * step <= position < @en
 // The track is level outside its sections, and a level line has none.
 pub data Track { sections: List<Section> }
 
-pub fn Track.has_hills(self) -> Bool { not @sections.is_empty() }
-
 pub fn Track.slope_at(self, position: Int) -> Slope {
   @sections.first_where(section => section.covers(position))?.slope else :level
 }

@@ -303,7 +303,7 @@ test "on a slope, the train comes to rest unless the pull and the slope beat the
 
 test "on a climb, Light against Half hardly slows a moving train" {
   // This line's first station is on a climb.
-  track = route.lay_track(route.generate_hills(0))
+  track = route.lay_track(route.generate(0, :hills))
   var train = Train.new()
   train.run(Controls { throttle: :half }, 15 * 20, track)
   expect units.in_steps(train.speeds[engine] * 20) == "4.5"

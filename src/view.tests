@@ -1,11 +1,11 @@
 // The screen that the train is driven by. The picture, the signs and the cab have closer tests of
 // their own.
 import extra/tui
-import ./app { Terrain }
 import ./door
 import ./fixtures { column_of, halt }
 import ./levers { Controls }
 import ./player { Player }
+import ./route { Terrain }
 
 test "a second of real time is 20 ticks" {
   var player = Player.new()
