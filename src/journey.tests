@@ -1,5 +1,5 @@
 import ./brake
-import ./driver { driven_well }
+import ./driver
 import ./fixtures { halt, hill_journey, level_journey }
 import ./legs
 import ./track { Slope }
@@ -33,19 +33,15 @@ test "lateness is counted against the next station only, and stops when it's don
 
 test "a careful driver sets everyone down on time, and spills nothing" (seed: u32) {
   set_time_limit(120s)
-  journey = driven_well(route.generate(seed, :level))
-  expect journey.next_call() is none
-  for call in journey.calls { expect call.missed_doors() == 0 and call.seconds_late() == 0 }
-  expect journey.calls.all(call => call.spilled == 0)
+  expect driver.drives_flawlessly(route.generate(seed, :level))
 }
 
 test "every leg that a line can have is driven flawlessly, with under 10 seconds in hand" {
   set_time_limit(120s)
   for line in legs.lines_with_every_leg() {
-    for call in driven_well(route.generate(line, :level)).calls {
-      expect call.alighted() == call.station.cars.size and call.spilled == 0
-      expect 0 <= call.seconds_in_hand() < 10
-    }
+    journey = driver.driven_well(route.generate(line, :level))
+    expect driver.is_flawless(journey)
+    for call in journey.calls { expect 0 <= call.seconds_in_hand() < 10 }
   }
 }
 
