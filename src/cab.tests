@@ -1,4 +1,4 @@
-import ./fixtures { halt, hill_journey, level_journey }
+import ./fixtures { emergency_brake, halt, hill_journey, level_journey }
 import ./levers { Controls }
 import ./route
 
@@ -86,7 +86,7 @@ test "a level line's labels have no marks" {
 test "the lock counts down in red beside the brake's lever, and changes nothing else" {
   (ticks_left, seconds) = each((100, 5), (81, 5), (80, 4), (41, 3), (21, 2), (20, 1), (1, 1))
   (run, countdown) = (level_journey([]), "Emergency {seconds} s")
-  var emergency = levers.set_at(Controls.emergency())
+  var emergency = levers.set_at(emergency_brake)
   for _ in ticks_left..100 { emergency.tick() }
   locked = panel(run, emergency)
   free = panel(run, levers.set_at(Controls { handle: :full }))

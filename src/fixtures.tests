@@ -2,6 +2,7 @@
 import ./consist { Car }
 import ./door { Platform }
 import ./journey { Journey }
+import ./levers { Controls }
 import ./route { Line, Station }
 import ./track { Section, Slope, Track }
 
@@ -18,6 +19,8 @@ pub fn level_journey(stations: [Station]) -> Journey {
 pub fn hill_journey(stations: [Station]) -> Journey {
   Journey.new(Line { terrain: :hills, stations })
 }
+
+pub const emergency_brake = Controls { throttle: :shut, handle: :full, is_emergency: true }
 
 pub const level_track = Track { sections: [] }
 

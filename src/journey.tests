@@ -1,6 +1,6 @@
 import ./brake
 import ./driver
-import ./fixtures { halt, hill_journey, level_journey }
+import ./fixtures { emergency_brake, halt, hill_journey, level_journey }
 import ./legs
 import ./track { Slope }
 
@@ -208,7 +208,7 @@ test "after a hard stop on a climb, a release can edge the engine forward and lo
   }
 
   expect door.alignment(journey.train, 1, platform) is :short(gap) and units.in_steps(gap) == "8.6"
-  journey.run(Controls.emergency(), 5 * 20)
+  journey.run(emergency_brake, 5 * 20)
   journey.run(Controls { handle: :full }, 5 * 20)
   expect door.alignment(journey.train, 1, platform) is :past(gap) and units.in_steps(gap) == "0.7"
   expect journey.calls[0].door(1) is :waiting
@@ -235,11 +235,11 @@ fn stop_from(throttle: levers.Throttle, controls: Controls) -> (Int, Int) {
 test "from 9 steps a second, Space takes about 17 steps, and the emergency brake under 12" {
   (usual, _) = stop_from(:full, Controls { handle: :full })
   expect (usual - 17 * units.step).abs() < units.step / 2
-  (distance, spilled) = stop_from(:full, Controls.emergency())
+  (distance, spilled) = stop_from(:full, emergency_brake)
   expect distance < 12 * units.step and spilled > 0
 }
 
 test "from a crawl, the emergency brake takes under 0.3 steps, and spills nothing" {
-  (distance, spilled) = stop_from(:crawl, Controls.emergency())
+  (distance, spilled) = stop_from(:crawl, emergency_brake)
   expect distance < units.step * 3 / 10 and spilled == 0
 }

@@ -24,10 +24,6 @@ claim every throttle: Throttle {
 pub data Controls { throttle: Throttle = :shut, handle: Handle = :off, is_emergency: Bool = false }
   where not is_emergency or (throttle is :shut and handle is :full)
 
-pub fn Controls.emergency() -> Controls {
-  Controls { throttle: :shut, handle: :full, is_emergency: true }
-}
-
 // The emergency brake locks the levers for this long.
 const emergency_ticks = 5 * ticks_per_second
 

@@ -202,7 +202,7 @@ test "the lock refuses every lever's key for 100 ticks, and none of them counts 
   expect player.controls() == Controls { handle: :full } and player.engine_pressure() == 30
 }
 
-test "as soon as the lock ends, Space releases the brake, which comes off as slowly as ever" {
+test "as soon as the lock ends, Space releases the brake, which takes 30 ticks to come off" {
   var player = Player.new(7)
   player.brake_in_emergency()
   player.wait(2 * 20)

@@ -1,4 +1,4 @@
-import ./fixtures { changing_at, endless, level_track }
+import ./fixtures { changing_at, emergency_brake, endless, level_track }
 import ./route
 import ./units
 
@@ -318,7 +318,7 @@ test "the emergency brake grips no harder than Full, once that has built up" {
   expect not full.is_still(engine)
   for _ in 0..100 {
     full.tick(Controls { handle: :full }, level_track)
-    emergency.tick(Controls.emergency(), level_track)
+    emergency.tick(emergency_brake, level_track)
     expect emergency.fronts == full.fronts
   }
 }
