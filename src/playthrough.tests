@@ -31,12 +31,13 @@ fn Player.wait_for(edit self, limit: F64, words: Str, reaction: Int) {
 }
 
 test "README.md's first stop lets the passenger off in good time, and spills no tea" {
-  (reaction, seconds_in_hand) = each((0, 9), (4, 10), (6, 10))
+  (braking_point, reaction, seconds_in_hand) =
+    each((37.0, 0, 9), (37.0, 4, 10), (37.0, 6, 10), (40.0, 0, 7))
   var player = Player.new(7, phase: :briefing)
   player.press("\rdd")
   player.wait_with_full_cups(2 * 20 + reaction)
   player.press("d")
-  player.wait_for(37.0, "steps to go", reaction)
+  player.wait_for(braking_point, "steps to go", reaction)
   player.press("aaas")
   player.wait_for(1.9, "steps a second", reaction)
   player.press("wd")
